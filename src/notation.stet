@@ -1,0 +1,136 @@
+// Reads and writes permutations as a lecturer does: as cycles, such as (1 2 3)(4 5), or as a
+// rearranged list, such as 2 3 1 5 4.
+import ./permutation { Permutation, identity }
+
+pub type Mistake =
+  | blank
+  | unmatched_brackets
+  | not_a_point(Text)
+  | repeated(Int)
+  | missing(Int)
+  | ambiguous(Text)
+
+pub fn Mistake.message(self) -> Text {
+  match self {
+    :blank => "it's blank. The identity is written ()"
+    :unmatched_brackets => "each cycle needs its own pair of brackets, as in (1 2 3)(4 5)"
+    :not_a_point(word) => "{word} isn't a point. Points are numbered 1, 2, 3 and so on"
+    :repeated(point) => "{point} appears twice"
+    :missing(point) => "{point} is missing from the list. For a cycle, write brackets: (1 2 3)"
+    :ambiguous(word) => "({word}) could be one point or several. Space it out, or leave it out"
+  }
+}
+
+pub fn parse(text: Str) -> Permutation {
+  trimmed = text.trim()
+  if trimmed.is_empty() { fail Mistake.blank }
+  if trimmed.starts_with("(") { return parse_cycles(trimmed) }
+  if trimmed.strip_prefix("[") is some(rest) and rest.strip_suffix("]") is some(inside) {
+    return parse_list(inside)
+  }
+
+  parse_list(trimmed)
+}
+
+fn parse_cycles(text: Str) -> Permutation {
+  var written = List<List<Text>>(), rest = text
+  while not rest.is_empty() {
+    opened = rest.strip_prefix("(") else fail Mistake.unmatched_brackets
+    (inside, some(after)) = opened.cut(')') else fail Mistake.unmatched_brackets
+    written.push(split_words(inside))
+    rest = after.trim()
+  }
+
+  // In (123)(45), each digit is a point. Beside a cycle with spaces, (45) might be the point 45.
+  is_compact = written.all(words => words.size <= 1)
+  var cycles = List<List<Int>>()
+  for words in written {
+    points = parse_points(words, is_compact)
+    if not is_compact and points is [point] and point > 9 { fail Mistake.ambiguous(words[0]) }
+    cycles.push(points)
+  }
+
+  from_cycles(cycles)
+}
+
+fn parse_list(text: Str) -> Permutation {
+  if text.has('(') or text.has(')') { fail Mistake.unmatched_brackets }
+  words = split_words(text)
+  images = parse_points(words, is_compact: words.size == 1)
+  refuse_repeats(images)
+
+  listed = Set.of(images)
+  for point in 1..=images.size {
+    if not listed.has(point) { fail Mistake.missing(point) }
+  }
+
+  from_cycles(trace_cycles(List.filled_by(images.size, i => i + 1), point => images[point - 1]))
+}
+
+fn split_words(text: Str) -> List<Text> {
+  spaced = text.replace(",", " ")
+  spaced.words().map(word => Text(word))
+}
+
+fn parse_points(words: [Text], is_compact: Bool) -> List<Int> {
+  var points = List<Int>()
+  for word in words {
+    if is_compact and word.bytes.all(byte => byte.is_digit()) {
+      for digit in word.chars { points.push(parse_point("{digit}")) }
+    } else {
+      points.push(parse_point(word))
+    }
+  }
+
+  points
+}
+
+fn parse_point(word: Str) -> Int {
+  if word.to_u64() is some(number) and Int.of(number) is some(point) and point >= 1 { return point }
+  fail Mistake.not_a_point(word)
+}
+
+fn refuse_repeats(points: [Int]) {
+  var seen = Set<Int>()
+  for point in points {
+    if seen.has(point) { fail Mistake.repeated(point) }
+    seen.add(point)
+  }
+}
+
+fn from_cycles(cycles: [List<Int>]) -> Permutation {
+  refuse_repeats(cycles.flat_map(cycle => cycle))
+  var built = identity()
+  for cycle in cycles {
+    for i in 1..cycle.size { built.swap_images(cycle[i - 1], cycle[i]) }
+  }
+
+  built
+}
+
+// Follows each point until it comes back to itself.
+fn trace_cycles(points: [Int], image: fn(Int) -> Int) -> List<List<Int>> {
+  var cycles = List<List<Int>>(), seen = Set<Int>()
+  for start in points {
+    var cycle = List<Int>(), point = start
+    while not seen.has(point) {
+      seen.add(point)
+      cycle.push(point)
+      point = image(point)
+    }
+
+    if not cycle.is_empty() { cycles.push(cycle) }
+  }
+
+  cycles
+}
+
+// Each cycle starts at its lowest point, and the cycles are in the order of those points.
+pub fn cycles(of: Permutation) -> List<List<Int>> {
+  trace_cycles(of.moved_points(), point => of.image(point))
+}
+
+pub fn cycle_text(of: Permutation) -> Text {
+  if of == identity() { return "()" }
+  cycles(of).map(cycle => "({cycle.map(point => "{point}").join(" ")})").join("")
+}

@@ -1,0 +1,51 @@
+import random
+
+fn tidied(text: Str) -> Text { cycle_text(parse(text)) }
+
+test "cycles may have spaces, commas or neither" {
+  written = each("(1 2 3)(4 5)", "(1,2,3) (4, 5)", "(123)(45)", " (5 4)(3 1 2)(6) ")
+  expect tidied(written) == "(1 2 3)(4 5)"
+}
+
+test "a list says where 1, 2, 3 and so on go" {
+  expect tidied(each("2 3 1 5 4", "[2,3,1,5,4]", "23154", "2 3 1 5 4 6")) == "(1 2 3)(4 5)"
+}
+
+expect parse("(1 2 3)").image(1) == 2 and parse("(1 2 3)").image(3) == 1
+expect tidied(each("()", "(1)", "1 2 3", "[]")) == "()"
+expect tidied("(10 9223372036854775807)") == "(10 9223372036854775807)"
+
+expect parse(" ") fails Mistake.blank
+expect parse(each("(1 2", "1 2)", "(1 2) 3", "(1 2))")) fails Mistake.unmatched_brackets
+expect parse("(1 two)") fails Mistake.not_a_point("two")
+expect parse(each("(0 1)", "(10)", "1 0")) fails Mistake.not_a_point("0")
+expect parse("(1 -2)") fails Mistake.not_a_point("-2")
+expect parse("(1 9223372036854775808)") fails Mistake.not_a_point("9223372036854775808")
+expect parse(each("(1 2)(2 3)", "(2 1 2)", "2 2 1")) fails Mistake.repeated(2)
+expect parse("1 2 4") fails Mistake.missing(3)
+expect parse("(3 4)(12)") fails Mistake.ambiguous("12")
+
+test "any rearranged list is read as written, and so are its cycles" (seed: u32, size: u8) {
+  var images = List.filled_by(Int(size) % 30 + 1, i => i + 1), rng = random.new(seed)
+  rng.shuffle(edit images)
+  parsed = parse(images.map(image => "{image}").join(" "))
+  for i, image in images { expect parsed.image(i + 1) == image }
+  expect parse(cycle_text(parsed)) == parsed
+}
+
+table Piece | text: Str {
+  open      | "("
+  close     | ")"
+  square    | "["
+  space     | " "
+  comma     | ","
+  one       | "1"
+  two       | "2"
+  zero      | "0"
+  accent    | "é"
+}
+
+test "any text is read or refused, with no panic" (pieces: List<Piece>) {
+  parsed = parse(pieces.map(piece => piece.text).join("")) catch _ { return }
+  expect parse(cycle_text(parsed)) == parsed
+}
