@@ -1,11 +1,12 @@
 import cli
 import io
 import system
+import ./expansion
 import ./notation
 import ./permutation { Permutation }
 
-// Prints each permutation as cycles. Write one as cycles, "(1 2 3)(4 5)", or as a rearranged list,
-// "2 3 1 5 4".
+// Lists the group that the permutations generate. Write each as cycles, "(1 2 3)(4 5)", or as a
+// rearranged list, "2 3 1 5 4".
 data Options { permutations: Arguments }
 
 type Arguments = List<Text> where it.size > 0
@@ -21,7 +22,13 @@ fn parse_all(arguments: [Text]) -> List<Permutation> {
 }
 
 fn run(options: Options) {
-  for given in parse_all(options.permutations) { Console.print(notation.cycle_text(given)) }
+  generators = parse_all(options.permutations)
+  expanded = expansion.expand(generators) catch _ {
+    message = "these permutations make more than {expansion.max_order} elements"
+    fail Failure { exit_code: 1, message }
+  }
+
+  for element in expanded.elements { Console.print(notation.cycle_text(element)) }
 }
 
 fn main() -> u8 {

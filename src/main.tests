@@ -3,9 +3,16 @@ import server/scenarios { CommandResult, run_command }
 
 fn with_tool(scene: fn()) { scenarios.run(main, autostart: false, scene) }
 
-test "permutations are printed as cycles" with scenarios {
+test "the group's elements are listed" with scenarios {
   with_tool(() => {
-    expect run_command("2,3,1 (21)") == CommandResult { stdout: "(1 2 3)\n(1 2)\n" }
+    expect run_command("2,3,1") == CommandResult { stdout: "()\n(1 2 3)\n(1 3 2)\n" }
+  })
+}
+
+test "a group of more than sixty elements is refused" with scenarios {
+  with_tool(() => {
+    stderr = "handouts: these permutations make more than 60 elements\n"
+    expect run_command("(12345) (12)") == CommandResult { exit_code: 1, stderr }
   })
 }
 
