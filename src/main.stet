@@ -2,6 +2,7 @@ import cli
 import io
 import system
 import ./expansion
+import ./group
 import ./notation
 import ./permutation { Permutation }
 
@@ -23,12 +24,12 @@ fn parse_all(arguments: [Text]) -> List<Permutation> {
 
 fn run(options: Options) {
   generators = parse_all(options.permutations)
-  expanded = expansion.expand(generators) catch _ {
+  generated = group.generate(generators) catch _ {
     message = "these permutations make more than {expansion.max_order} elements"
     fail Failure { exit_code: 1, message }
   }
 
-  for element in expanded.elements { Console.print(notation.cycle_text(element)) }
+  for x in generated.elements() { Console.print(notation.cycle_text(generated.permutation(x))) }
 }
 
 fn main() -> u8 {

@@ -1,0 +1,107 @@
+// A group's multiplication table. From here on, an element is its position in the expansion.
+import ./expansion { Expansion, Word, are_different, expand }
+import ./permutation { Permutation, is_product }
+
+pub type Element = Int
+
+pub const identity: Element = 0
+
+pub type Group { pub readonly expansion: Expansion, pub readonly products: List<List<Element>> }
+  // Each entry of the table is the true product of its row and its column.
+  claim @products.size == @expansion.elements.size
+  claim every x, row in @products {
+    row.size == @products.size and are_products(@expansion.elements, x, row)
+  }
+
+spec fn are_products(elements: [Permutation], x: Int, row: [Int]) -> Bool {
+  0 <= x < elements.size and row.size <= elements.size and every y, z in row {
+    0 <= z < elements.size and is_product(elements[z], elements[x], elements[y])
+  }
+}
+
+pub fn generate(generators: [Permutation]) -> Group {
+  claim if succeeds { identical(result.expansion.generators, generators) }
+
+  expanded = expand(generators)
+  var products = List<List<Element>>()
+  for x in 0..expanded.elements.size {
+    invariant products.size == x
+    invariant every earlier, row in products {
+      row.size == expanded.elements.size and are_products(expanded.elements, earlier, row)
+    }
+
+    products.push(table_row(expanded, x))
+  }
+
+  Group { expansion: expanded, products }
+}
+
+fn table_row(expanded: Expansion, x: Element) -> List<Element> {
+  proved require 0 <= x < expanded.elements.size
+  claim result.size == expanded.elements.size and are_products(expanded.elements, x, result)
+
+  var row = List<Element>()
+  for y, word in expanded.words {
+    invariant row.size == y and are_products(expanded.elements, x, row)
+
+    row.push(expanded.times_word(x, word))
+  }
+
+  row
+}
+
+pub fn Group.order(self) -> Int { @products.size }
+
+pub fn Group.elements(self) -> List<Element> { List.filled_by(@order(), x => x) }
+
+pub fn Group.times(self, x: Element, y: Element) -> Element { @products[x][y] }
+
+pub fn Group.permutation(self, x: Element) -> read Permutation { @expansion.elements[x] }
+
+pub fn Group.word(self, x: Element) -> read Word { @expansion.words[x] }
+
+// The harm to rule out: a row or a column that repeats an element, or lacks one.
+pub proof fn each_row_has_each_element_once(group: Group, x: Element) {
+  require 0 <= x < group.order()
+  claim is_rearrangement(group.products[x], group.order())
+
+  spec row = group.products[x]
+  spec elements = group.expansion.elements
+  prove every y in 0..row.size {
+    every z in 0..row.size { y == z or row[y] != row[z] }
+  } by {
+    permutation.cancels(elements[row[y]], elements[y], elements[z], elements[x])
+  }
+
+  fills_the_range(row)
+}
+
+pub proof fn each_column_has_each_element_once(group: Group, y: Element) {
+  require 0 <= y < group.order()
+  claim is_rearrangement(group.products.map(row => row[y]), group.order())
+
+  spec column = group.products.map(row => row[y])
+  spec elements = group.expansion.elements
+  prove every x in 0..column.size {
+    every z in 0..column.size { x == z or column[x] != column[z] }
+  } by {
+    permutation.cancels(elements[column[x]], elements[x], elements[z], elements[y])
+  }
+
+  fills_the_range(column)
+}
+
+pub spec fn is_rearrangement(line: [Int], order: Int) -> Bool {
+  line.size == order and every x in 0..order { line.count_of(x) == 1 }
+}
+
+proof fn fills_the_range(line: [Int]) {
+  require every x in line { 0 <= x < line.size }
+  require every i in 0..line.size {
+    every j in 0..line.size { i == j or line[i] != line[j] }
+  }
+
+  claim is_rearrangement(line, line.size)
+
+  pigeonhole_in_range(line, x => x, 0, line.size)
+}
