@@ -4,38 +4,48 @@ import system
 import ./expansion
 import ./group
 import ./notation
+import ./page
 import ./permutation { Permutation }
 
-// Lists the group that the permutations generate. Write each as cycles, "(1 2 3)(4 5)", or as a
-// rearranged list, "2 3 1 5 4".
-data Options { permutations: Arguments }
+// Writes a handout, as an HTML page, about the group that some permutations generate.
+// Write each as cycles, "(1 2 3)(4 5)", or as a rearranged list, "2 3 1 5 4".
+data Options {
+  permutations: Arguments,
+  out: cli.File?,  // save the page here, instead of printing it
+}
 
 type Arguments = List<Text> where it.size > 0
 
-Options is cli.Cli { permutations as "PERMUTATION" }
+Options is cli.Cli { permutations as "PERMUTATION", out as "-o --out FILE" }
 
-type Failure { exit_code: u8, message: Text }
+type Failure = too_many_elements | unreadable(Text, notation.Mistake) | not_written(io.Error)
 
 fn parse_all(arguments: [Text]) -> List<Permutation> {
-  arguments.map(text => notation.parse(text) catch mistake {
-    fail Failure { exit_code: 2, message: "can't read \"{text}\": {mistake.message()}" }
-  })
+  arguments.map(text => notation.parse(text) catch e { fail Failure.unreadable(text, e) })
 }
 
 fn run(options: Options) {
   generators = parse_all(options.permutations)
-  generated = group.generate(generators) catch _ {
-    message = "these permutations make more than {expansion.max_order} elements"
-    fail Failure { exit_code: 1, message }
+  generated = group.generate(generators) catch _ { fail Failure.too_many_elements }
+  html = page.handout(generated)
+  io.save_or_print(options.out?.path(), add => add(html.text())) catch e {
+    fail Failure.not_written(e)
   }
+}
 
-  for x in generated.elements() { Console.print(notation.cycle_text(generated.permutation(x))) }
+fn report(exit_code: u8, message: Str) -> u8 {
+  io.report(exit_code, "handouts: {system.unquoted_line(message)}")
 }
 
 fn main() -> u8 {
   options = cli.read<Options>("handouts") catch e { return cli.report(e) }
   run(options) catch failure {
-    return io.report(failure.exit_code, "handouts: {system.unquoted_line(failure.message)}")
+    return match failure {
+      :too_many_elements =>
+        report(1, "these permutations make more than {expansion.max_order} elements")
+      :unreadable(text, mistake) => report(2, "can't read \"{text}\": {mistake.message()}")
+      :not_written(e) => report(3, "can't write the handout: {e}")
+    }
   }
 
   0

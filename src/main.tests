@@ -1,11 +1,37 @@
 // These tests run the real main on a simulated machine.
-import server/scenarios { CommandResult, run_command }
+import server/scenarios { CommandResult, check_all_or_nothing, read_file, run_command, write_file }
 
 fn with_tool(scene: fn()) { scenarios.run(main, autostart: false, scene) }
 
-test "the group's elements are listed" with scenarios {
+test "the handout is printed, or saved in a file" with scenarios {
   with_tool(() => {
-    expect run_command("2,3,1") == CommandResult { stdout: "()\n(1 2 3)\n(1 3 2)\n" }
+    printed = run_command("2,3,1")
+    expect printed.exit_code == 0 and printed.stdout.contains("A group of order 3")
+    expect run_command("2,3,1 -o c3.html") == CommandResult {}
+    expect read_file("c3.html") == printed.stdout
+  })
+}
+
+test "a refusal leaves an earlier handout alone" with scenarios {
+  with_tool(() => {
+    write_file("old.html", "old")
+    expect run_command("(12345) (12) -o old.html").exit_code == 1
+    expect run_command("(11) -o old.html").exit_code == 2
+    expect read_file("old.html") == "old"
+  })
+}
+
+test "whatever fails, the file is the old handout or the new one" with scenarios {
+  with_tool(() => {
+    write_file("old.html", "old")
+    check_all_or_nothing("(12) -o old.html")
+  })
+}
+
+test "a file that can't be written is reported" with scenarios {
+  with_tool(() => {
+    stderr = "handouts: can't write the handout: \"nowhere/a.html\": no such file or folder\n"
+    expect run_command("(12) -o nowhere/a.html") == CommandResult { exit_code: 3, stderr }
   })
 }
 

@@ -1,0 +1,69 @@
+// Writes an element's shortest product compactly, as a²b or (ab)³a.
+import ./group { Element, Group }
+
+// The identity is e, the exercises' unknowns are x, y and z, and i, l and o look like digits.
+const letters: Str = "abcdfghjkmnpqrstuvw"
+
+// The name of the generator at this position. If the letters would run out, all are numbered.
+pub fn generator_name(position: Int, generator_count: Int) -> Text {
+  if generator_count > letters.size { return "g{lowered(position + 1)}" }
+  letters[position..position + 1]
+}
+
+pub fn name(group: Group, x: Element) -> Text {
+  word = group.word(x)
+  if word.is_empty() { "e" } else { word_text(word, group.expansion.generators.size) }
+}
+
+fn word_text(word: [Int], generator_count: Int) -> Text {
+  var text = "", at = 0
+  while at < word.size {
+    run = longest_run(word[at..])
+    if run.period > 1 {
+      text.add("({word_text(word[at..at + run.period], generator_count)})")
+    } else {
+      text.add(generator_name(word[at], generator_count))
+    }
+
+    if run.repeats > 1 { text.add(raised(run.repeats)) }
+    at += run.period * run.repeats
+  }
+
+  text
+}
+
+// The first `period` letters of a word, `repeats` times over.
+data Run { period: Int, repeats: Int }
+
+// With fewer letters than this, brackets make a name longer: abab is shorter than (ab)².
+const shortest_bracketed_run = 6
+
+fn longest_run(word: [Int]) -> Run {
+  var best = Run { period: 1, repeats: count_repeats(word, 1) }
+  for period in 2..=word.size / 2 {
+    repeats = count_repeats(word, period)
+    size = period * repeats
+    if repeats > 1 and size >= shortest_bracketed_run and size > best.period * best.repeats {
+      best = Run { period, repeats }
+    }
+  }
+
+  best
+}
+
+fn count_repeats(word: [Int], period: Int) -> Int {
+  var end = period
+  while end < word.size and word[end] == word[end - period] { end += 1 }
+  end / period
+}
+
+pub fn raised(number: Int) -> Text { in_digits(number, "⁰¹²³⁴⁵⁶⁷⁸⁹") }
+
+pub fn lowered(number: Int) -> Text { in_digits(number, "₀₁₂₃₄₅₆₇₈₉") }
+
+fn in_digits(number: Int, digits: Str) -> Text {
+  require number >= 0
+
+  last = "{digits.char_list()[number % 10]}"
+  if number < 10 { last } else { in_digits(number / 10, digits) + last }
+}

@@ -1,0 +1,108 @@
+// Writes the handout as one HTML page, which needs no other file and is laid out for A4.
+import markup
+import ./group { Element, Group, identity }
+import ./names { generator_name, name }
+import ./notation { cycle_text }
+
+const style: Html = embed "style.html"
+
+pub fn handout(group: Group) -> Html {
+  title = "A group of order {group.order()}"
+  """
+    <!doctype html>
+    <html lang="en">
+    <head>
+    <meta charset="utf-8">
+    <meta name="viewport" content="width=device-width">
+    <title>{title}</title>
+    {style}</head>
+    <body>
+    <h1>{title}</h1>
+    {introduction(group)}
+    {element_list(group)}
+    {multiplication_table(group)}
+    </body>
+    </html>
+
+    """
+}
+
+fn introduction(group: Group) -> Html {
+  generators = group.expansion.generators
+  var definitions = List<Text>()
+  for position, generator in generators {
+    definitions.push("{generator_name(position, generators.size)} = {cycle_text(generator)}")
+  }
+
+  """
+    <p>The group G is generated by <span id="generators">{definitions.join(", ")}</span>.
+    Products are read from right to left, as functions are: xy does y first, and then x.</p>
+    """
+}
+
+fn element_list(group: Group) -> Html {
+  var items = List<Html>()
+  for x in group.elements() {
+    items.push("<li><b>{name(group, x)}</b> = {cycle_text(group.permutation(x))}</li>\n")
+  }
+
+  """
+    <h2>Elements</h2>
+    <p>The identity is e. Every other element is named by a shortest product of the generators.</p>
+    <ul class="elements">
+    {items}</ul>
+    """
+}
+
+// A table with more rows than this is set in smaller type.
+const most_roomy_rows = 12
+
+// About how many characters fit across the page, in the two sizes of type.
+const roomy_width = 80
+const dense_width = 110
+
+// Splits the columns into equal parts that each fit across the page, beside the rows' names.
+fn column_parts(labels: [Text], page_width: Int) -> List<List<Element>> {
+  longest = labels.map(label => label.char_count()).max() else panic("a group isn't empty")
+  column_width = max(longest, 3) + 2
+  most_columns = max(page_width / column_width - 1, 1)
+  part_size = labels.size.ceil_div(labels.size.ceil_div(most_columns))
+  List.filled_by(labels.size, x => x).chunks(part_size).map(part => copy part)
+}
+
+fn multiplication_table(group: Group) -> Html {
+  labels = group.elements().map(x => name(group, x))
+  is_dense = group.order() > most_roomy_rows
+  parts = column_parts(labels, if is_dense { dense_width } else { roomy_width })
+  tables: List<Html> = parts.map(columns => table_part(group, labels, columns, is_dense))
+  note = if parts.size > 1 { " The columns are split into {parts.size} parts." } else { "" }
+  """
+    <h2>Multiplication table</h2>
+    <p>The entry in row x and column y is xy.{note}</p>
+    {tables}
+    """
+}
+
+fn table_part(group: Group, labels: [Text], columns: [Element], is_dense: Bool) -> Html {
+  var heads = List<Html>(), rows = List<Html>()
+  for y in columns { heads.push("<th>{labels[y]}</th>") }
+  for x in group.elements() {
+    cells: List<Html> = columns.map(y => table_cell(labels, group.times(x, y)))
+    rows.push("<tr><th>{labels[x]}</th>{cells}</tr>\n")
+  }
+
+  class = if is_dense { "products dense" } else { "products" }
+  """
+    <table class="{class}">
+    <thead><tr><th>∘</th>{heads}</tr></thead>
+    <tbody>
+    {rows}</tbody>
+    </table>
+
+    """
+}
+
+fn table_cell(labels: [Text], product: Element) -> Html {
+  if product == identity { return "<td class=\"identity\">{labels[product]}</td>" }
+  "<td>{labels[product]}</td>"
+}

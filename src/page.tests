@@ -1,0 +1,27 @@
+import ./samples { Sample }
+
+fn sample_page(sample: Sample) -> Text { handout(group.generate(sample.generators())).into_text() }
+
+test "the page for S3 has its generators, elements and table" {
+  text = sample_page(:s3)
+  expect text.contains("<h1>A group of order 6</h1>")
+  expect text.contains("a = (1 2 3), b = (1 2)")
+  expect text.contains("<li><b>ab</b> = (1 3)</li>")
+  expect text.contains(
+    "<tr><th>b</th><td>b</td><td>ba</td><td class=\"identity\">e</td><td>ab</td><td>a²</td><td>a</td></tr>"
+  )
+  expect not text.contains("split")
+}
+
+test "a wide table is split into parts" {
+  text = sample_page(:c60)
+  expect text.contains("The columns are split into 3 parts.")
+  expect text.count("<table class=\"products dense\">") == 3
+}
+
+type Order = Int where 1 <= it <= 60
+
+test "the parts have every column once, however long the names" (order: Order, name_size: u8) {
+  parts = column_parts(List.filled(order, "a".repeat(name_size)), dense_width)
+  expect parts.flat_map(part => part) == List.filled_by(order, x => x)
+}

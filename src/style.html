@@ -1,0 +1,20 @@
+<style>
+  @page { size: A4; margin: 15mm; }
+  body { max-width: 180mm; margin: 2em auto; padding: 0 1em; color: #1b1b1b; background: #fff;
+         font: 11pt/1.45 Cambria, Georgia, "DejaVu Serif", serif; }
+  h1 { font-size: 20pt; margin-bottom: 0.3em; }
+  h2 { font-size: 14pt; margin-top: 1.6em; border-bottom: 1px solid #999; break-after: avoid; }
+  table { border-collapse: collapse; margin: 1em 0; print-color-adjust: exact; }
+  tr { break-inside: avoid; }
+  th, td { padding: 0.1em 0.8em 0.1em 0; text-align: left; vertical-align: top; }
+  .elements { columns: 80mm; padding: 0; list-style: none; }
+  .elements li { break-inside: avoid; }
+  .products { break-inside: avoid; }
+  .products th, .products td { border: 1px solid #bbb; padding: 0.15em 0.4em; min-width: 1.6em;
+                               text-align: center; white-space: nowrap; }
+  .products th { background: #e6ebf2; }
+  .products .identity { background: #fdf0c8; }
+  .dense { font-size: 8pt; line-height: 1.15; }
+  .dense th, .dense td { padding: 0.05em 0.3em; }
+  @media print { body { margin: 0; padding: 0; } }
+</style>
