@@ -3,6 +3,7 @@ import io
 import system
 import ./expansion
 import ./group
+import ./lattice { Lattice }
 import ./notation
 import ./page
 import ./permutation { Permutation }
@@ -27,7 +28,7 @@ fn parse_all(arguments: [Text]) -> List<Permutation> {
 fn run(options: Options) {
   generators = parse_all(options.permutations)
   generated = group.generate(generators) catch _ { fail Failure.too_many_elements }
-  html = page.handout(generated)
+  html = page.handout(Lattice(generated))
   io.save_or_print(options.out?.path(), add => add(html.text())) catch e {
     fail Failure.not_written(e)
   }

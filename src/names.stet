@@ -15,6 +15,10 @@ pub fn name(group: Group, x: Element) -> Text {
   if word.is_empty() { "e" } else { word_text(word, group.expansion.generators.size) }
 }
 
+pub fn set_text(group: Group, elements: [Element]) -> Text {
+  "\{{elements.map(x => name(group, x)).join(", ")}}"
+}
+
 fn word_text(word: [Int], generator_count: Int) -> Text {
   var text = "", at = 0
   while at < word.size {

@@ -1,12 +1,14 @@
 // Writes the handout as one HTML page, which needs no other file and is laid out for A4.
 import markup
 import ./group { Element, Group, identity }
-import ./names { generator_name, name }
+import ./lattice { Lattice }
+import ./names { generator_name, name, set_text }
 import ./notation { cycle_text }
 
 const style: Html = embed "style.html"
 
-pub fn handout(group: Group) -> Html {
+pub fn handout(lattice: Lattice) -> Html {
+  group = lattice.group
   title = "A group of order {group.order()}"
   """
     <!doctype html>
@@ -21,6 +23,7 @@ pub fn handout(group: Group) -> Html {
     {introduction(group)}
     {element_list(group)}
     {multiplication_table(group)}
+    {subgroup_list(lattice)}
     </body>
     </html>
 
@@ -105,4 +108,24 @@ fn table_part(group: Group, labels: [Text], columns: [Element], is_dense: Bool) 
 fn table_cell(labels: [Text], product: Element) -> Html {
   if product == identity { return "<td class=\"identity\">{labels[product]}</td>" }
   "<td>{labels[product]}</td>"
+}
+
+fn subgroup_list(lattice: Lattice) -> Html {
+  var rows = List<Html>()
+  for id in lattice.ids() {
+    members = set_text(lattice.group, lattice.members(id))
+    maximal = lattice.maximal[id].map(inner => lattice.label(inner)).join(", ")
+    cells: Html = "<td>{lattice.order_of(id)}</td><td>{members}</td><td>{maximal}</td>"
+    rows.push("<tr><th>{lattice.label(id)}</th>{cells}</tr>\n")
+  }
+
+  """
+    <h2>Subgroups</h2>
+    <p>G has {rows.size.with_noun("subgroup", "subgroups")}.</p>
+    <table class="subgroups">
+    <thead><tr><th>Name</th><th>Order</th><th>Elements</th><th>Maximal subgroups</th></tr></thead>
+    <tbody>
+    {rows}</tbody>
+    </table>
+    """
 }

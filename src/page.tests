@@ -1,6 +1,8 @@
 import ./samples { Sample }
 
-fn sample_page(sample: Sample) -> Text { handout(group.generate(sample.generators())).into_text() }
+fn sample_page(sample: Sample) -> Text {
+  handout(Lattice(group.generate(sample.generators()))).into_text()
+}
 
 test "the page for S3 has its generators, elements and table" {
   text = sample_page(:s3)
@@ -11,6 +13,13 @@ test "the page for S3 has its generators, elements and table" {
     "<tr><th>b</th><td>b</td><td>ba</td><td class=\"identity\">e</td><td>ab</td><td>a²</td><td>a</td></tr>"
   )
   expect not text.contains("split")
+}
+
+test "each subgroup is listed with its members and its maximal subgroups" {
+  text = sample_page(:s3)
+  expect text.contains("G has 6 subgroups.")
+  expect text.contains("<tr><th>H₄</th><td>3</td><td>\{e, a, a²}</td><td>\{e}</td></tr>")
+  expect text.contains("<td>H₁, H₂, H₃, H₄</td>")
 }
 
 test "a wide table is split into parts" {

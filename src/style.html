@@ -16,5 +16,7 @@
   .products .identity { background: #fdf0c8; }
   .dense { font-size: 8pt; line-height: 1.15; }
   .dense th, .dense td { padding: 0.05em 0.3em; }
+  .subgroups { width: 100%; font-size: 10pt; }
+  .subgroups tr { border-bottom: 1px solid #ddd; }
   @media print { body { margin: 0; padding: 0; } }
 </style>
