@@ -1,7 +1,9 @@
 // Writes the handout as one HTML page, which needs no other file and is laid out for A4.
 import markup
+import ./diagram
 import ./group { Element, Group, identity }
 import ./lattice { Lattice }
+import ./layout
 import ./names { generator_name, name, set_text }
 import ./notation { cycle_text }
 
@@ -23,6 +25,7 @@ pub fn handout(lattice: Lattice) -> Html {
     {introduction(group)}
     {element_list(group)}
     {multiplication_table(group)}
+    {subgroup_diagram(lattice)}
     {subgroup_list(lattice)}
     </body>
     </html>
@@ -108,6 +111,23 @@ fn table_part(group: Group, labels: [Text], columns: [Element], is_dense: Bool) 
 fn table_cell(labels: [Text], product: Element) -> Html {
   if product == identity { return "<td class=\"identity\">{labels[product]}</td>" }
   "<td>{labels[product]}</td>"
+}
+
+// A diagram that's wider than this, in pixels, is printed sideways on a page of its own.
+const widest_upright_diagram = 800
+
+fn subgroup_diagram(lattice: Lattice) -> Html {
+  arranged = layout.arrange(lattice)
+  class = if arranged.width > widest_upright_diagram { "diagram wide" } else { "diagram" }
+  """
+    <section class="{class}">
+    <h2>Subgroup diagram</h2>
+    <p>A line joins two subgroups when the upper one contains the lower one, with no subgroup between.
+    Each box has a subgroup's name and its order, and the orders in a layer all have the same number
+    of prime factors.</p>
+    <figure>{diagram.draw(lattice, arranged)}</figure>
+    </section>
+    """
 }
 
 fn subgroup_list(lattice: Lattice) -> Html {

@@ -22,6 +22,12 @@ test "each subgroup is listed with its members and its maximal subgroups" {
   expect text.contains("<td>H₁, H₂, H₃, H₄</td>")
 }
 
+test "the diagram has a box for each subgroup, and a line for each maximal one" {
+  text = sample_page(:s3)
+  expect text.count("<rect ") == 6 and text.count("<polyline ") == 8
+  expect not text.contains("diagram wide") and sample_page(:a5).contains("diagram wide")
+}
+
 test "a wide table is split into parts" {
   text = sample_page(:c60)
   expect text.contains("The columns are split into 3 parts.")

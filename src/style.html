@@ -1,5 +1,6 @@
 <style>
   @page { size: A4; margin: 15mm; }
+  @page sideways { size: A4 landscape; }
   body { max-width: 180mm; margin: 2em auto; padding: 0 1em; color: #1b1b1b; background: #fff;
          font: 11pt/1.45 Cambria, Georgia, "DejaVu Serif", serif; }
   h1 { font-size: 20pt; margin-bottom: 0.3em; }
@@ -18,5 +19,13 @@
   .dense th, .dense td { padding: 0.05em 0.3em; }
   .subgroups { width: 100%; font-size: 10pt; }
   .subgroups tr { border-bottom: 1px solid #ddd; }
-  @media print { body { margin: 0; padding: 0; } }
+  .diagram { break-inside: avoid; }
+  figure { margin: 1em 0; text-align: center; overflow-x: auto; }
+  @media screen { .wide figure { margin: 1em calc(50% - 48vw); } }
+  @media print {
+    body { max-width: none; margin: 0; padding: 0; }
+    svg { max-width: 100%; height: auto; }
+    .wide { page: sideways; }
+    .wide svg { max-height: 140mm; }
+  }
 </style>

@@ -1,0 +1,204 @@
+// Places the subgroups in layers, and routes the lines between them. Lengths are in pixels, and y
+// grows downward.
+//
+// A line only slants in the gap between two layers. If it has to cross a layer, it gets a slot of
+// its own there, so that it never runs behind a box and seems to join that subgroup too.
+import random
+import ./lattice { Lattice, SubgroupId }
+
+pub const box_width = 32
+pub const box_height = 34
+const box_slot_width = box_width + 4
+const line_slot_width = 8
+const margin = 4
+
+// Small diagrams are spread out up to this width, with at most `widest_spacing` between slots.
+const page_width = 660
+const widest_spacing = 70
+
+pub data Point { x: Int, y: Int }
+
+// The points run upward, from the top of the inner subgroup's box to the bottom of the outer one's.
+pub data Line { inner: SubgroupId, outer: SubgroupId, points: List<Point> }
+
+pub data Layout { width: Int, height: Int, centers: List<Point>, lines: List<Line> }
+
+// A place in a layer, for a box or for a line that passes through. It's joined to other slots in
+// the layers on either side. A subgroup's slot has the same position in the list as the subgroup.
+data Slot { layer: Int, width: Int, below: List<Int> = [], above: List<Int> = [] }
+
+// The slots that a line visits, from the bottom up.
+type Route = List<Int>
+
+pub fn arrange(lattice: Lattice) -> Layout {
+  var slots = lattice.ids().map(id => {
+    Slot { layer: prime_factor_count(lattice.order_of(id)), width: box_slot_width }
+  })
+
+  var routes = List<Route>()
+  for outer, maximal in lattice.maximal {
+    for inner in maximal { routes.push(add_route(edit slots, inner, outer)) }
+  }
+
+  layer_count = prime_factor_count(lattice.group.order()) + 1
+  layers = untangled(slots, layer_count)
+  width = layers.map(layer => natural_width(slots, layer)).max() else panic("there are no layers")
+
+  var centers = List.filled(slots.size, Point { x: 0, y: 0 }), y = margin + box_height / 2
+  for level, layer in reverse layers {
+    for i, x in spread(slots, layer, width) { centers[layer[i]] = Point { x: margin + x, y } }
+    if level > 0 { y += box_height + gap_below(level, layer_count, width) }
+  }
+
+  straighten(slots, layers, lattice.subgroups.size, edit centers)
+  Layout {
+    width: width + 2 * margin,
+    height: y + box_height / 2 + margin,
+    centers: centers[..lattice.subgroups.size],
+    lines: routes.map(route => trace_line(route, centers)),
+  }
+}
+
+// By Lagrange's theorem, a subgroup's order has more prime factors than that of any inside it.
+fn prime_factor_count(order: Int) -> Int {
+  var rest = order, count = 0
+  for factor in 2..=order {
+    while rest % factor == 0 {
+      rest /= factor
+      count += 1
+    }
+  }
+
+  count
+}
+
+fn add_route(edit slots: List<Slot>, inner: SubgroupId, outer: SubgroupId) -> Route {
+  var route: Route = [inner]
+  for layer in slots[inner].layer + 1..slots[outer].layer {
+    route.push(slots.size)
+    slots.push(Slot { layer, width: line_slot_width })
+  }
+
+  route.push(outer)
+  for i in 1..route.size {
+    slots[route[i]].below.push(route[i - 1])
+    slots[route[i - 1]].above.push(route[i])
+  }
+
+  route
+}
+
+const attempt_count = 24
+const sweep_count = 4
+
+// Orders each layer so that few lines cross. Sweeps can get stuck, so this tries them from several
+// shuffled starts. The seed is fixed, so a group always gets the same diagram.
+fn untangled(slots: [Slot], layer_count: Int) -> List<List<Int>> {
+  var layers = List.filled(layer_count, List<Int>())
+  for at, slot in slots { layers[slot.layer].push(at) }
+
+  var best = copy layers, fewest = count_crossings(slots, layers), rng = random.new(0)
+  for _ in 0..attempt_count {
+    for _ in 0..sweep_count { sweep(slots, edit layers) }
+    crossings = count_crossings(slots, layers)
+    if crossings < fewest {
+      best = layers
+      fewest = crossings
+    }
+
+    for edit layer in layers { rng.shuffle(edit layer) }
+  }
+
+  best
+}
+
+// Moves each slot toward those that it's joined to, going up the layers and then down again.
+fn sweep(slots: [Slot], edit layers: List<List<Int>>) {
+  for level in 1..layers.size {
+    neighbors = copy layers[level - 1]
+    layers[level].sort_by(at => mean_position(slots[at].below, neighbors))
+  }
+
+  for level in reverse 0..layers.size - 1 {
+    neighbors = copy layers[level + 1]
+    layers[level].sort_by(at => mean_position(slots[at].above, neighbors))
+  }
+}
+
+fn count_crossings(slots: [Slot], layers: [List<Int>]) -> Int {
+  var crossings = 0
+  for level in 1..layers.size {
+    // Where the lines from the slots that are further left end, in the layer below.
+    var earlier_ends = List<Int>()
+    for at in layers[level] {
+      ends = slots[at].below.map(lower => position(lower, layers[level - 1]))
+      for end in ends { crossings += earlier_ends.count(earlier => earlier > end) }
+      earlier_ends.extend(ends)
+    }
+  }
+
+  crossings
+}
+
+fn position(at: Int, layer: [Int]) -> Int { layer.find(at) else panic("a line skips a layer") }
+
+fn mean_position(joined: [Int], layer: [Int]) -> F64 {
+  F64(joined.sum(at => position(at, layer))) / F64(joined.size)
+}
+
+fn packed_width(slots: [Slot], layer: [Int]) -> Int { layer.sum(at => slots[at].width) }
+
+fn natural_width(slots: [Slot], layer: [Int]) -> Int {
+  packed = packed_width(slots, layer)
+  max(packed, min(packed + layer.size * widest_spacing, page_width))
+}
+
+// Returns the middle of each slot, with the spare width shared evenly among them.
+fn spread(slots: [Slot], layer: [Int], width: Int) -> List<Int> {
+  spare = width - packed_width(slots, layer)
+  var middles = List<Int>(), used = 0
+  for i, at in layer {
+    middles.push(used + slots[at].width / 2 + spare * (2 * i + 1) / (2 * layer.size))
+    used += slots[at].width
+  }
+
+  middles
+}
+
+// Taller gaps keep a wide diagram's lines from lying flat. The lines from the top and the bottom
+// fan out without crossing, so they need less room.
+fn gap_below(level: Int, layer_count: Int, width: Int) -> Int {
+  is_fan = level == 1 or level == layer_count - 1
+  max(44, if is_fan { width / 12 } else { width / 6 })
+}
+
+const slide_count = 20
+const clearance = 32
+
+// Slides each passing line toward the slot below it, so that it rises straight. It stays clear of
+// the slots beside it, since a line that hugs a box is hard to follow.
+fn straighten(slots: [Slot], layers: [List<Int>], box_count: Int, edit centers: List<Point>) {
+  for _ in 0..slide_count {
+    for layer in layers {
+      for i, at in layer {
+        if at < box_count { continue }
+        now = centers[at].x
+        var x = centers[slots[at].below[0]].x
+        if layer.get(i - 1) is some(left) { x = max(x, min(now, centers[left].x + clearance)) }
+        if layer.get(i + 1) is some(right) { x = min(x, max(now, centers[right].x - clearance)) }
+        centers[at].x = x
+      }
+    }
+  }
+}
+
+fn trace_line(route: Route, centers: [Point]) -> Line {
+  var points = List<Point>()
+  for i in 1..route.size {
+    (lower, upper) = (centers[route[i - 1]], centers[route[i]])
+    points.push(Point { x: lower.x, y: lower.y - box_height / 2 })
+    points.push(Point { x: upper.x, y: upper.y + box_height / 2 })
+  }
+
+  Line { inner: route[0], outer: route[route.size - 1], points }
+}
