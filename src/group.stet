@@ -54,7 +54,28 @@ pub fn Group.order(self) -> Int { @products.size }
 
 pub fn Group.elements(self) -> List<Element> { List.filled_by(@order(), x => x) }
 
+pub fn Group.pairs(self) -> List<(Element, Element)> {
+  @elements().flat_map(x => @elements().map(y => (x, y)))
+}
+
 pub fn Group.times(self, x: Element, y: Element) -> Element { @products[x][y] }
+
+pub fn Group.commute(self, x: Element, y: Element) -> Bool { @times(x, y) == @times(y, x) }
+
+pub fn Group.inverse(self, x: Element) -> Element {
+  @products[x].find(identity) else panic("every row has the identity")
+}
+
+// Returns x, x², x³ and so on, up to the first that's the identity.
+pub fn Group.powers(self, x: Element) -> List<Element> {
+  var powers: List<Element> = [x], power = x
+  while power != identity {
+    power = @times(power, x)
+    powers.push(power)
+  }
+
+  powers
+}
 
 pub fn Group.permutation(self, x: Element) -> read Permutation { @expansion.elements[x] }
 

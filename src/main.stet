@@ -12,7 +12,9 @@ import ./permutation { Permutation }
 // Write each as cycles, "(1 2 3)(4 5)", or as a rearranged list, "2 3 1 5 4".
 data Options {
   permutations: Arguments,
-  out: cli.File?,  // save the page here, instead of printing it
+  out: cli.File?,    // save the page here, instead of printing it
+  seed: Int = 1,     // choose another set of exercises
+  no_answers: Bool,  // leave out the worked answers, for the students' copy
 }
 
 type Arguments = List<Text> where it.size > 0
@@ -28,7 +30,8 @@ fn parse_all(arguments: [Text]) -> List<Permutation> {
 fn run(options: Options) {
   generators = parse_all(options.permutations)
   generated = group.generate(generators) catch _ { fail Failure.too_many_elements }
-  html = page.handout(Lattice(generated))
+  edition = page.Edition { seed: options.seed, has_answers: not options.no_answers }
+  html = page.handout(Lattice(generated), edition)
   io.save_or_print(options.out?.path(), add => add(html.text())) catch e {
     fail Failure.not_written(e)
   }

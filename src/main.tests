@@ -12,6 +12,16 @@ test "the handout is printed, or saved in a file" with scenarios {
   })
 }
 
+test "the students' copy is the same page, without the answers" with scenarios {
+  with_tool(() => {
+    (questions, answers) =
+      run_command("(1234) (13) --seed 7").stdout.cut_text("<section class=\"answers\">")
+    expect answers is not none and questions.contains("set 7")
+    expect run_command("(1234) (13) --seed 7 --no-answers").stdout
+      == "{questions}\n</body>\n</html>\n"
+  })
+}
+
 test "a refusal leaves an earlier handout alone" with scenarios {
   with_tool(() => {
     write_file("old.html", "old")

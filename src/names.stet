@@ -15,8 +15,15 @@ pub fn name(group: Group, x: Element) -> Text {
   if word.is_empty() { "e" } else { word_text(word, group.expansion.generators.size) }
 }
 
-pub fn set_text(group: Group, elements: [Element]) -> Text {
-  "\{{elements.map(x => name(group, x)).join(", ")}}"
+pub fn list_text(group: Group, elements: [Element]) -> Text {
+  elements.map(x => name(group, x)).join(", ")
+}
+
+pub fn set_text(group: Group, elements: [Element]) -> Text { "\{{list_text(group, elements)}}" }
+
+// The dots show where one name ends and the next begins, as in ab · a.
+pub fn product_text(group: Group, factors: [Element]) -> Text {
+  factors.map(x => name(group, x)).join(" · ")
 }
 
 fn word_text(word: [Int], generator_count: Int) -> Text {

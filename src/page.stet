@@ -1,6 +1,7 @@
 // Writes the handout as one HTML page, which needs no other file and is laid out for A4.
 import markup
 import ./diagram
+import ./exercises { Exercise }
 import ./group { Element, Group, identity }
 import ./lattice { Lattice }
 import ./layout
@@ -9,8 +10,17 @@ import ./notation { cycle_text }
 
 const style: Html = embed "style.html"
 
-pub fn handout(lattice: Lattice) -> Html {
+pub data Edition { seed: Int, has_answers: Bool }
+
+pub fn handout(lattice: Lattice, edition: Edition) -> Html {
   group = lattice.group
+  chosen = exercises.choose(lattice, edition.seed)
+  answers: Html = if edition.has_answers and not chosen.is_empty() {
+    answer_list(chosen)
+  } else {
+    ""
+  }
+
   title = "A group of order {group.order()}"
   """
     <!doctype html>
@@ -27,6 +37,8 @@ pub fn handout(lattice: Lattice) -> Html {
     {multiplication_table(group)}
     {subgroup_diagram(lattice)}
     {subgroup_list(lattice)}
+    {question_list(chosen, edition.seed)}
+    {answers}
     </body>
     </html>
 
@@ -147,5 +159,36 @@ fn subgroup_list(lattice: Lattice) -> Html {
     <tbody>
     {rows}</tbody>
     </table>
+    """
+}
+
+fn question_list(chosen: [Exercise], seed: Int) -> Html {
+  if chosen.is_empty() {
+    return "<h2>Exercises</h2>\n<p>G is too small to ask about.</p>"
+  }
+
+  var items = List<Html>()
+  for exercise in chosen { items.push("<li>{exercise.question}</li>\n") }
+  """
+    <h2>Exercises <small>set {seed}</small></h2>
+    <ol class="questions">
+    {items}</ol>
+    """
+}
+
+fn answer_list(chosen: [Exercise]) -> Html {
+  var items = List<Html>()
+  for exercise in chosen {
+    var steps = List<Html>()
+    for step in exercise.answer { steps.push("<p>{step}</p>") }
+    items.push("<li><p class=\"asked\">{exercise.question}</p>{steps}</li>\n")
+  }
+
+  """
+    <section class="answers">
+    <h2>Worked answers</h2>
+    <ol>
+    {items}</ol>
+    </section>
     """
 }

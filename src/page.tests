@@ -1,7 +1,8 @@
 import ./samples { Sample }
 
 fn sample_page(sample: Sample) -> Text {
-  handout(Lattice(group.generate(sample.generators()))).into_text()
+  lattice = Lattice(group.generate(sample.generators()))
+  handout(lattice, Edition { seed: 1, has_answers: true }).into_text()
 }
 
 test "the page for S3 has its generators, elements and table" {
@@ -26,6 +27,11 @@ test "the diagram has a box for each subgroup, and a line for each maximal one" 
   text = sample_page(:s3)
   expect text.count("<rect ") == 6 and text.count("<polyline ") == 8
   expect not text.contains("diagram wide") and sample_page(:a5).contains("diagram wide")
+}
+
+test "the trivial group has no exercises, and says so" {
+  text = sample_page(:trivial)
+  expect text.contains("G is too small to ask about.") and not text.contains("Worked answers")
 }
 
 test "a wide table is split into parts" {

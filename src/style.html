@@ -21,6 +21,11 @@
   .subgroups tr { border-bottom: 1px solid #ddd; }
   .diagram { break-inside: avoid; }
   figure { margin: 1em 0; text-align: center; overflow-x: auto; }
+  h2 small { float: right; font-size: 10pt; font-weight: normal; color: #555; }
+  ol li { margin-bottom: 0.7em; break-inside: avoid; }
+  .answers { break-before: page; }
+  .answers p { margin: 0.15em 0; }
+  .answers .asked { font-weight: bold; }
   @media screen { .wide figure { margin: 1em calc(50% - 48vw); } }
   @media print {
     body { max-width: none; margin: 0; padding: 0; }

@@ -1,0 +1,81 @@
+// Exercises in calculating with elements.
+import random
+import ./exercises { Exercise, pick }
+import ./group { Element, Group, identity }
+import ./names { name, product_text, raised }
+import ./notation { cycle_text }
+
+pub fn choose(group: Group, edit rng: random.Rng) -> List<Exercise> {
+  var chosen = List<Exercise>()
+  others = group.elements().filter(x => x != identity)
+
+  // The names would give away a product such as a · b, which is called ab.
+  pairs = group.pairs().filter(((x, y)) => {
+    group.word(group.times(x, y)) != group.word(x) + group.word(y)
+  })
+
+  if pick(edit rng, pairs, ((x, y)) => not group.commute(x, y)) is some((x, y)) {
+    chosen.push(product(group, x, y))
+  }
+
+  if pick(edit rng, others, x => 3 <= group.powers(x).size <= 12) is some(x) {
+    chosen.push(order_and_inverse(group, x))
+  }
+
+  if rng.sample(others, 3) is [left, right, target] {
+    chosen.push(equation(group, left, right, target))
+  }
+
+  chosen
+}
+
+fn product(group: Group, x: Element, y: Element) -> Exercise {
+  (left, right, xy) = (group.permutation(x), group.permutation(y), group.times(x, y))
+  points = Set.of(left.moved_points() + right.moved_points()).keys().sorted()
+  journeys =
+    points.map(point => "{point} ↦ {right.image(point)} ↦ {left.image(right.image(point))}")
+  asked = product_text(group, [x, y])
+  Exercise {
+    question: "Work out {asked} from the cycles, and check it against the table.",
+    answer: [
+      "First do {name(group, y)} = {cycle_text(right)}, and then {name(group, x)} = {cycle_text(left)}.",
+      "{journeys.join(", ")}.",
+      "So {asked} = {cycle_text(group.permutation(xy))} = {name(group, xy)}.",
+    ],
+  }
+}
+
+fn order_and_inverse(group: Group, x: Element) -> Exercise {
+  powers = group.powers(x)
+  var listed = List<Text>()
+  for i, power in powers { listed.push("{power_of_x(i + 1)} = {name(group, power)}") }
+
+  order = powers.size
+  Exercise {
+    question: "Find the order and the inverse of x = {name(group, x)}.",
+    answer: [
+      "Keep multiplying by x until e appears: {listed.join(", ")}.",
+      "So the order is {order}, and the inverse is {power_of_x(order - 1)} = {name(group, group.inverse(x))}.",
+    ],
+  }
+}
+
+fn power_of_x(exponent: Int) -> Text {
+  if exponent == 1 { "x" } else { "x{raised(exponent)}" }
+}
+
+fn equation(group: Group, left: Element, right: Element, target: Element) -> Exercise {
+  (undo_left, undo_right) = (group.inverse(left), group.inverse(right))
+  halfway = group.times(undo_left, target)
+  solution = group.times(halfway, undo_right)
+  Exercise {
+    question: "Solve {name(group, left)} · x · {name(group, right)} = {name(group, target)} for x.",
+    answer: [
+      "The table gives the inverses: {product_text(group, [undo_left, left])} = e and "
+        + "{product_text(group, [right, undo_right])} = e.",
+      "Multiply both sides by {name(group, undo_left)} on the left, and by {name(group, undo_right)} on the right.",
+      "So x = {product_text(group, [undo_left, target, undo_right])} = "
+        + "{product_text(group, [halfway, undo_right])} = {name(group, solution)}.",
+    ],
+  }
+}

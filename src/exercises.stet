@@ -1,0 +1,18 @@
+// Chooses a handout's exercises.
+import random
+import ./element_exercises
+import ./lattice { Lattice }
+
+// The answer has a line for each step.
+pub data Exercise { question: Text, answer: List<Text> }
+
+// The same seed gives the same exercises. Any that would be pointless in this group are left out.
+pub fn choose(lattice: Lattice, seed: Int) -> List<Exercise> {
+  var rng = random.new(seed)
+  element_exercises.choose(lattice.group, edit rng)
+}
+
+// Picks one of the candidates that make a good exercise, or if there are none, any of them.
+pub fn pick<T: Copy>(edit rng: random.Rng, candidates: [T], is_good: fn(T) -> Bool) -> T? {
+  rng.choice(candidates.filter(is_good)) else rng.choice(candidates)
+}
