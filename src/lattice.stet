@@ -92,6 +92,12 @@ pub fn Lattice.ids(self) -> List<SubgroupId> { List.filled_by(@subgroups.size, i
 
 pub fn Lattice.members(self, id: SubgroupId) -> List<Element> { subgroups.members(@subgroups[id]) }
 
+// The members may be in any order, and have to form a subgroup.
+pub fn Lattice.id_of(self, members: [Element]) -> SubgroupId {
+  subset = @group.elements().map(x => members.has(x))
+  @subgroups.find(subset) else panic("every subgroup is listed")
+}
+
 pub fn Lattice.order_of(self, id: SubgroupId) -> Int { subgroups.order(@subgroups[id]) }
 
 // The whole group is G, the trivial subgroup is {e}, and those between are H₁, H₂ and so on.

@@ -1,0 +1,110 @@
+// Exercises on generated subgroups, cosets and centralizers.
+import random
+import ./cosets { left_coset, representatives, right_coset }
+import ./exercises { Exercise, pick }
+import ./group { Element, Group, identity }
+import ./lattice { Lattice, SubgroupId }
+import ./names { list_text, name, set_text }
+
+// More cosets than this are tedious to write out.
+const most_cosets = 6
+
+pub fn choose(lattice: Lattice, edit rng: random.Rng) -> List<Exercise> {
+  group = lattice.group
+  var chosen = List<Exercise>()
+
+  pairs = group.pairs().filter(((x, y)) => {
+    x < y and not group.powers(x).has(y) and not group.powers(y).has(x)
+  })
+
+  if pick(edit rng, pairs, ((x, y)) => generates_less(group, x, y)) is some((x, y)) {
+    chosen.push(generated_subgroup(lattice, x, y))
+  }
+
+  proper = lattice.ids().filter(id => 1 < lattice.order_of(id) < group.order())
+  if pick(edit rng, proper, id => group.order() <= most_cosets * lattice.order_of(id)) is some(id) {
+    chosen.push(cosets_of(lattice, id))
+  }
+
+  off_center = group.elements().filter(x => not group.elements().all(y => group.commute(x, y)))
+  if rng.choice(off_center) is some(x) { chosen.push(centralizer(lattice, x)) }
+  chosen
+}
+
+// Starts from e, and lists what's new in each round of multiplying by x and y.
+fn rounds(group: Group, x: Element, y: Element) -> List<List<Element>> {
+  var rounds = List<List<Element>>(), latest: List<Element> = [identity], seen = Set.of([identity])
+  loop {
+    products = latest.flat_map(z => [group.times(z, x), group.times(z, y)])
+    latest = Set.of(products).difference(seen).keys()
+    if latest.is_empty() { return rounds }
+    seen.extend(latest)
+    rounds.push(latest)
+  }
+}
+
+// Whether x and y generate less than the whole group.
+fn generates_less(group: Group, x: Element, y: Element) -> Bool {
+  1 + rounds(group, x, y).sum(round => round.size) < group.order()
+}
+
+fn generated_subgroup(lattice: Lattice, x: Element, y: Element) -> Exercise {
+  group = lattice.group
+  both = "{name(group, x)} and {name(group, y)}"
+  found = rounds(group, x, y)
+  id = lattice.id_of(found.flat_map(round => round) + [identity])
+  Exercise {
+    question: "Which subgroup do {both} generate?",
+    answer: [
+      "Start from e, and multiply each new element on the right by {both}.",
+      "This gives {found.map(round => list_text(group, round)).join("; then ")}; then nothing new.",
+      "So they generate {lattice.label(id)}, of order {lattice.order_of(id)}.",
+    ],
+  }
+}
+
+fn cosets_of(lattice: Lattice, id: SubgroupId) -> Exercise {
+  (group, members) = (lattice.group, lattice.members(id))
+  starts = representatives(group, members, group.elements())
+  var answer: List<Text> = [
+    "There are {group.order()} / {members.size} = {starts.size} of them. "
+      + "Multiply H by any element that hasn't appeared yet:",
+  ]
+  for x in starts {
+    answer.push("{name(group, x)} · H = {set_text(group, left_coset(group, x, members))}")
+  }
+
+  odd_one = starts.first_where(x => left_coset(group, x, members) != right_coset(group, members, x))
+  if odd_one is some(x) {
+    answer.push(
+      "But H · {name(group, x)} = {set_text(group, right_coset(group, members, x))}, "
+        + "which differs from {name(group, x)} · H. So H is not normal."
+    )
+  } else {
+    answer.push(
+      "Multiplying H by the same elements on the right gives the same sets. So H is normal."
+    )
+  }
+
+  Exercise {
+    question: "List the left cosets of H = {lattice.label(id)} in G. Is H normal?",
+    answer,
+  }
+}
+
+fn centralizer(lattice: Lattice, x: Element) -> Exercise {
+  group = lattice.group
+  commuting = group.elements().filter(y => group.commute(x, y))
+  starts = representatives(group, commuting, group.elements())
+  conjugates = starts.map(y => group.times(group.times(y, x), group.inverse(y)))
+  Exercise {
+    question: "Find the centralizer and the conjugacy class of x = {name(group, x)}.",
+    answer: [
+      "The row and the column of x agree just at {set_text(group, commuting)}, "
+        + "so the centralizer is {lattice.label(lattice.id_of(commuting))}.",
+      "Each of its left cosets gives one conjugate, so there are "
+        + "{group.order()} / {commuting.size} = {starts.size}.",
+      "Taking y = {list_text(group, starts)} in turn, yxy⁻¹ gives the class {set_text(group, conjugates)}.",
+    ],
+  }
+}
