@@ -1,0 +1,212 @@
+// Statements that are true of some groups and false of others, and the search for counterexamples.
+import random
+import ./cosets { is_in_right_coset, is_normal_in, normality_failure }
+import ./group { Element, Group, identity }
+import ./lattice { Lattice, SubgroupId, is_strictly_inside }
+import ./subgroups { Subset, escaping_pair, is_subgroup, is_subset }
+
+pub table Statement       | text: Str {
+  commutative             | "xy = yx for all x and y."
+  square_roots_are_unique | "If x² = y², then x = y."
+  involutions_are_closed  | "If x² = e and y² = e, then (xy)² = e."
+  unions_are_subgroups    | "The union of two subgroups is a subgroup."
+  subgroups_are_normal    | "Every subgroup is normal."
+  normality_is_transitive | "If K is normal in H, and H is normal in G, then K is normal in G."
+  lagrange_has_a_converse | "Every divisor of the order of G is the order of a subgroup."
+}
+
+pub type Counterexample =
+  | not_commuting(x: Element, y: Element)
+  | same_square(x: Element, y: Element)
+  | involutions(x: Element, y: Element)
+  // x is in the first subgroup and y is in the second, but xy is in neither.
+  | open_union(first: SubgroupId, second: SubgroupId, x: Element, y: Element)
+  | not_normal(Witness)
+  | not_transitive(Witness, middle: SubgroupId)
+  | missing_order(divisor: Int)
+
+// Shows that a subgroup H isn't normal: h is in H, but xh isn't in Hx.
+pub data Witness { subgroup: SubgroupId, x: Element, h: Element }
+
+pub fn Counterexample.statement(self) -> Statement {
+  match self {
+    :not_commuting(_, _) => :commutative
+    :same_square(_, _) => :square_roots_are_unique
+    :involutions(_, _) => :involutions_are_closed
+    :open_union(_, _, _, _) => :unions_are_subgroups
+    :not_normal(_) => :subgroups_are_normal
+    :not_transitive(_, _) => :normality_is_transitive
+    :missing_order(_) => :lagrange_has_a_converse
+  }
+}
+
+// Whether the example really shows that its statement is false of this group.
+pub spec fn is_genuine(lattice: Lattice, example: Counterexample) -> Bool {
+  products = lattice.group.products
+  all = lattice.subgroups
+  order = products.size
+  match example {
+    :not_commuting(x, y) => are_below(order, x, y) and products[x][y] != products[y][x]
+    :same_square(x, y) => are_below(order, x, y) and x != y and products[x][x] == products[y][y]
+    :involutions(x, y) => are_below(order, x, y)
+      and products[x][x] == identity
+      and products[y][y] == identity
+      and products[products[x][y]][products[x][y]] != identity
+    :open_union(first, second, x, y) => are_below(all.size, first, second)
+      and are_below(order, x, y)
+      and all[first][x]
+      and all[second][y]
+      and not all[first][products[x][y]]
+      and not all[second][products[x][y]]
+    :not_normal(witness) => is_witness(lattice, witness)
+    :not_transitive(witness, middle) => is_witness(lattice, witness)
+      and 0 <= middle < all.size
+      and is_subset(all[witness.subgroup], all[middle])
+      and is_normal_in(lattice.group, all[witness.subgroup], all[middle])
+      and is_normal(lattice.group, all[middle])
+    :missing_order(divisor) => divisor >= 1 and order % divisor == 0 and every subset: Subset {
+      if is_subgroup(lattice.group, subset) { subset.count(is_member => is_member) != divisor }
+    }
+  }
+}
+
+spec fn are_below(end: Int, a: Int, b: Int) -> Bool { 0 <= a < end and 0 <= b < end }
+
+spec fn is_witness(lattice: Lattice, witness: Witness) -> Bool {
+  0 <= witness.subgroup < lattice.subgroups.size
+    and are_below(lattice.group.products.size, witness.x, witness.h)
+    and lattice.subgroups[witness.subgroup][witness.h]
+    and not is_in_right_coset(
+      lattice.group,
+      lattice.subgroups[witness.subgroup],
+      witness.x,
+      witness.h,
+    )
+}
+
+spec fn is_normal(group: Group, subset: [Bool]) -> Bool {
+  every x in 0..subset.size {
+    every h in 0..subset.size {
+      if subset[h] { is_in_right_coset(group, subset, x, h) }
+    }
+  }
+}
+
+// The search tries everything, in a shuffled order so that each seed may find another example.
+pub fn find(lattice: Lattice, statement: Statement, edit rng: random.Rng) -> Counterexample? {
+  claim if result is some(example) {
+    example.statement() == statement and is_genuine(lattice, example)
+  }
+
+  group = lattice.group
+  var pairs = group.pairs(), ids = lattice.ids()
+  rng.shuffle(edit pairs)
+  rng.shuffle(edit ids)
+  match statement {
+    :commutative => {
+      (x, y) = try pairs.first_where(((x, y)) => not group.commute(x, y))
+      :not_commuting(x, y)
+    }
+    :square_roots_are_unique => {
+      (x, y) = try pairs.first_where(((x, y)) => x != y and square(group, x) == square(group, y))
+      :same_square(x, y)
+    }
+    :involutions_are_closed => {
+      (x, y) = try pairs.first_where(((x, y)) => {
+        square(group, x) == identity
+          and square(group, y) == identity
+          and square(group, group.times(x, y)) != identity
+      })
+
+      :involutions(x, y)
+    }
+    :unions_are_subgroups => find_open_union(lattice, ids)
+    :subgroups_are_normal => find_not_normal(lattice, ids)
+    :normality_is_transitive => find_not_transitive(lattice, ids)
+    :lagrange_has_a_converse => find_missing_order(lattice)
+  }
+}
+
+fn square(group: Group, x: Element) -> Element { group.times(x, x) }
+
+fn find_open_union(lattice: Lattice, ids: [SubgroupId]) -> Counterexample? {
+  claim if result is some(example) {
+    example is :open_union(_, _, _, _) and is_genuine(lattice, example)
+  }
+
+  for first in ids {
+    for second in ids {
+      (left, right) = (lattice.subgroups[first], lattice.subgroups[second])
+      union = List.filled_by(left.size, x => left[x] or right[x])
+      (x, y) = escaping_pair(lattice.group, union) else continue
+
+      // Each subgroup is closed, so x is in one of them and y is in the other.
+      return if left[x] {
+        :open_union(first, second, x, y)
+      } else {
+        :open_union(second, first, x, y)
+      }
+    }
+  }
+
+  none
+}
+
+// Returns none if the subgroup is normal.
+fn find_witness(lattice: Lattice, subgroup: SubgroupId) -> Witness? {
+  require 0 <= subgroup < lattice.subgroups.size
+  claim if result is some(witness) {
+    witness.subgroup == subgroup and is_witness(lattice, witness)
+  }
+
+  claim if result is none { is_normal(lattice.group, lattice.subgroups[subgroup]) }
+
+  everything = List.filled(lattice.group.order(), true)
+  (x, h) = try normality_failure(lattice.group, lattice.subgroups[subgroup], everything)
+  Witness { subgroup, x, h }
+}
+
+fn find_not_normal(lattice: Lattice, ids: [SubgroupId]) -> Counterexample? {
+  claim if result is some(example) { example is :not_normal(_) and is_genuine(lattice, example) }
+
+  for id in ids {
+    if find_witness(lattice, id) is some(witness) { return :not_normal(witness) }
+  }
+
+  none
+}
+
+fn find_not_transitive(lattice: Lattice, ids: [SubgroupId]) -> Counterexample? {
+  claim if result is some(example) {
+    example is :not_transitive(_, _) and is_genuine(lattice, example)
+  }
+
+  for id in ids {
+    witness = find_witness(lattice, id) else continue
+    for middle in ids {
+      (inner, outer) = (lattice.subgroups[id], lattice.subgroups[middle])
+      is_chain = is_strictly_inside(inner, outer)
+        and normality_failure(lattice.group, inner, outer) is none
+        and find_witness(lattice, middle) is none
+      if is_chain { return :not_transitive(witness, middle) }
+    }
+  }
+
+  none
+}
+
+fn find_missing_order(lattice: Lattice) -> Counterexample? {
+  claim if result is some(example) {
+    example is :missing_order(_) and is_genuine(lattice, example)
+  }
+
+  order = lattice.group.order()
+  for divisor in 1..=order {
+    if order % divisor == 0
+        and lattice.subgroups.all(subset => subgroups.order(subset) != divisor) {
+      return :missing_order(divisor)
+    }
+  }
+
+  none
+}
