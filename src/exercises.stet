@@ -1,5 +1,6 @@
 // Chooses a handout's exercises.
 import random
+import ./counterexample_exercises
 import ./element_exercises
 import ./lattice { Lattice }
 import ./subgroup_exercises
@@ -12,6 +13,7 @@ pub fn choose(lattice: Lattice, seed: Int) -> List<Exercise> {
   var rng = random.new(seed)
   var chosen = element_exercises.choose(lattice.group, edit rng)
   chosen.append(subgroup_exercises.choose(lattice, edit rng))
+  chosen.append(counterexample_exercises.choose(lattice, edit rng))
   chosen
 }
 

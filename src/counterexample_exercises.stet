@@ -1,0 +1,102 @@
+// Exercises that ask for a counterexample.
+import random
+import ./cosets { left_coset, representatives, right_coset }
+import ./counterexamples { Counterexample, Statement, Witness, is_genuine }
+import ./exercises { Exercise }
+import ./group { Element, Group }
+import ./lattice { Lattice, SubgroupId }
+import ./names { name, product_text, set_text }
+
+pub fn choose(lattice: Lattice, edit rng: random.Rng) -> List<Exercise> {
+  var chosen = List<Exercise>()
+  for statement in Statement.all {
+    if counterexamples.find(lattice, statement, edit rng) is some(example) {
+      chosen.push(ask_for(lattice, example))
+    }
+  }
+
+  chosen
+}
+
+// Keep this the only place that asks for a counterexample, since its callers have to prove that
+// they hold one.
+fn ask_for(lattice: Lattice, example: Counterexample) -> Exercise {
+  proved require is_genuine(lattice, example)
+
+  Exercise {
+    question: "Find a counterexample in G to this statement: “{example.statement().text}”",
+    answer: explain(lattice, example),
+  }
+}
+
+fn explain(lattice: Lattice, example: Counterexample) -> List<Text> {
+  group = lattice.group
+  match example {
+    :not_commuting(x, y) => [
+      take_elements(group, x, y),
+      "Then xy = {worked(group, x, y)}, but yx = {worked(group, y, x)}.",
+    ]
+    :same_square(x, y) => [
+      take_elements(group, x, y),
+      "They differ, but x² = {worked(group, x, x)} and y² = {worked(group, y, y)}.",
+    ]
+    :involutions(x, y) => [
+      take_elements(group, x, y),
+      "Then x² = {worked(group, x, x)} and y² = {worked(group, y, y)}.",
+      "But xy = {worked(group, x, y)}, and (xy)² = {worked(group, group.times(x, y), group.times(x, y))}.",
+    ]
+    :open_union(first, second, x, y) => [
+      "Take H = {described(lattice, first)} and K = {described(lattice, second)}.",
+      "Their union has {name(group, x)} from H and {name(group, y)} from K.",
+      "But {worked(group, x, y)} is in neither, so the union isn't closed.",
+    ]
+    :not_normal(witness) => [
+      "Take H = {described(lattice, witness.subgroup)}.",
+      why_not_normal(lattice, "H", witness),
+    ]
+    :not_transitive(witness, middle) => [
+      "Take K = {described(lattice, witness.subgroup)} and H = {described(lattice, middle)}.",
+      "K is normal in H: {why_normal(group, "K", lattice.members(witness.subgroup), lattice.members(middle))}.",
+      "H is normal in G: {why_normal(group, "H", lattice.members(middle), group.elements())}.",
+      why_not_normal(lattice, "K", witness),
+    ]
+    :missing_order(divisor) => [
+      "Take {divisor}, which divides {group.order()}.",
+      "The list has every subgroup of G. Their orders are {orders_text(lattice)}, and never {divisor}.",
+    ]
+  }
+}
+
+fn take_elements(group: Group, x: Element, y: Element) -> Text {
+  "Take x = {name(group, x)} and y = {name(group, y)}."
+}
+
+fn worked(group: Group, x: Element, y: Element) -> Text {
+  "{product_text(group, [x, y])} = {name(group, group.times(x, y))}"
+}
+
+fn described(lattice: Lattice, id: SubgroupId) -> Text {
+  "{lattice.label(id)} = {set_text(lattice.group, lattice.members(id))}"
+}
+
+fn orders_text(lattice: Lattice) -> Text {
+  Set.of(lattice.ids().map(id => lattice.order_of(id))).map(order => "{order}").join(", ")
+}
+
+fn why_not_normal(lattice: Lattice, letter: Str, witness: Witness) -> Text {
+  group = lattice.group
+  x = name(group, witness.x)
+  right = set_text(group, right_coset(group, lattice.members(witness.subgroup), witness.x))
+  "The coset {x} · {letter} has {worked(group, witness.x, witness.h)}, which isn't in "
+    + "{letter} · {x} = {right}. So {letter} is not normal in G."
+}
+
+// The subgroup itself is always both a left coset and a right one, so only the others are shown.
+fn why_normal(group: Group, letter: Str, inner: [Element], outer: [Element]) -> Text {
+  others = representatives(group, inner, outer)[1..].map(x => {
+    coset = set_text(group, left_coset(group, x, inner))
+    "{name(group, x)} · {letter} = {letter} · {name(group, x)} = {coset}"
+  })
+
+  "its cosets there are {letter} itself and {others.join(" and ")}"
+}
