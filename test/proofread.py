@@ -53,6 +53,18 @@ def distances(generators):
     return found
 
 
+def inverse(x):
+    return frozenset((image, point) for point, image in x)
+
+
+def conjugate(y, x):
+    return product([y, x, inverse(y)])
+
+
+def is_normal(inner, outer):
+    return all(conjugate(x, h) in inner for x in outer for h in inner)
+
+
 def all_subgroups(group):
     trivial = frozenset([E])
     found, waiting = {trivial}, [(trivial, [])]
@@ -91,6 +103,7 @@ class Page:
         self.check_table()
         self.check_subgroups()
         self.check_diagram()
+        self.check_exercises()
 
     def set_of(self, names):
         members = [self.elements[name] for name in names.strip("{}").split(", ")]
@@ -152,6 +165,128 @@ class Page:
                 for left, top, right, bottom in boxes:
                     assert top >= y0 or bottom <= y1 or right < min(x0, x1) or left > max(x0, x1)
         assert sorted(joined) == sorted(self.covers)
+
+    def value(self, term, known):
+        """Works out one side of an equation, as a set: an element is a set of one."""
+        if term.startswith("{"):
+            return self.set_of(term)
+        if re.fullmatch(r"(\([0-9 ]*\))+", term):
+            return {from_cycles(term)}
+        if " · " in term:
+            factors = [self.value(factor, known) for factor in term.split(" · ")]
+        elif re.match(r"\(?[xy]", term):
+            factors = [known[letter] for letter in letters(term)]
+        elif term in self.elements:
+            return {self.elements[term]}
+        else:
+            return {**self.subgroups, **known}[term]
+        return functools.reduce(lambda xs, ys: {times(x, y) for x in xs for y in ys}, factors)
+
+    def check_equations(self, text):
+        """Checks each chain such as xy = a · b = ab. The first to start with x, y, H or K defines it."""
+        known = {}
+        factor = r"(?:\{.*?\}|(?:\([0-9 ]*\))+|[a-zA-Z()⁰¹²³⁴-⁹₀-₉]+)"
+        term = f"{factor}(?: · {factor})*"
+        for chain in re.findall(f"{term}(?: = {term})+", text):
+            first, *rest = chain.split(" = ")
+            if first in "xyHK" and first not in known:
+                known[first] = self.value(rest[0], known)
+            assert all(self.value(other, known) == self.value(first, known) for other in rest), chain
+        return known
+
+    def check_exercises(self):
+        questions = re.search('<ol class="questions">(.*?)</ol>|too small', self.text, re.S)[1] or ""
+        answers = re.findall('<li><p class="asked">(.*?)</p>(.*?)</li>', self.text)
+        assert [question for question, _ in answers] == re.findall("<li>(.*?)</li>", questions)
+        asked = []
+        for question, answer in answers:
+            answer = re.sub("</?p>", " ", answer)
+            if statement := re.fullmatch("Find a counterexample .*“(.*)”", question):
+                asked.append(statement[1])
+                assert self.is_refuted(statement[1], answer), (question, answer)
+            else:
+                assert self.is_solved(question, answer), (question, answer)
+        assert asked == [statement for statement, is_true in self.statements() if not is_true]
+
+    def is_solved(self, question, answer):
+        group, named = self.group, self.elements
+        if m := re.fullmatch("Work out (.+) · (.+) from the cycles.*", question):
+            self.check_equations(answer)
+            x, y = dict(named[m[1]]), dict(named[m[2]])
+            journeys = [f"{p} ↦ {y.get(p, p)} ↦ {x.get(y.get(p, p), y.get(p, p))}" for p in sorted({*x, *y})]
+            return f" {', '.join(journeys)}. " in answer and f"So {m[1]} · {m[2]} = " in answer
+        if m := re.fullmatch(r"Find the order and the inverse of x = (.+)\.", question):
+            self.check_equations(question + answer)
+            order, undo = re.search(r"order is (\d+), and the inverse is .* = (.+)\.", answer).groups()
+            return int(order) == len(distances([named[m[1]]])) and named[undo] == inverse(named[m[1]])
+        if re.fullmatch(r"Solve .* for x\.", question):
+            return "x" in self.check_equations(answer + question)
+        if m := re.fullmatch(r"Which subgroup do (.+) and (.+) generate\?", question):
+            lengths = distances([named[m[1]], named[m[2]]])
+            rounds = re.search("This gives (.*); then nothing new", answer)[1].split("; then ")
+            label, order = re.search(r"generate (\S+), of order (\d+)", answer).groups()
+            listed = {x: i for i, names in enumerate(["e"] + rounds) for x in self.set_of(names)}
+            return listed == lengths and self.subgroups[label] == set(lengths) and int(order) == len(lengths)
+        if re.fullmatch("List the left cosets of .*", question):
+            h = self.check_equations(question + answer)["H"]
+            cosets = [self.set_of(names) for names in re.findall(r"· H = (\{.*?\})", answer)]
+            if odd_one := re.search(r"But H · (\S+) = ", answer):
+                assert {conjugate(named[odd_one[1]], x) for x in h} != h
+            return (
+                f"{len(group)} / {len(h)} = {len(cosets)} of" in answer
+                and len(cosets) * len(h) == len(group)
+                and frozenset().union(*cosets) == group
+                and ("H is normal." in answer) == is_normal(h, group) == (odd_one is None)
+            )
+        x = named[re.fullmatch(r"Find the centralizer .* x = (.+)\.", question)[1]]
+        pattern = r"at (\{.*\}), so the centralizer is (\S+)\..* are (.*?)\. .*y = (.*) in turn.*\{(.*)\}"
+        members, label, count, ys, conjugates = re.search(pattern, answer).groups()
+        commuting, whole_class = {y for y in group if conjugate(y, x) == x}, {conjugate(y, x) for y in group}
+        return (
+            self.set_of(members) == self.subgroups[label] == commuting
+            and count == f"{len(group)} / {len(commuting)} = {len(whole_class)}"
+            and [conjugate(named[y], x) for y in ys.split(", ")] == [named[z] for z in conjugates.split(", ")]
+            and self.set_of(conjugates) == whole_class
+        )
+
+    def statements(self):
+        """Each statement, and whether it's true of this group."""
+        group, subgroups = self.group, set(self.subgroups.values())
+        normal = {h for h in subgroups if is_normal(h, group)}
+        roots = [x for x in group if times(x, x) == E]
+        orders = {len(h) for h in subgroups}
+        yield "xy = yx for all x and y.", all(times(x, y) == times(y, x) for x in group for y in group)
+        yield "If x² = y², then x = y.", len({times(x, x) for x in group}) == len(group)
+        yield "If x² = e and y² = e, then (xy)² = e.", all(times(x, y) in roots for x in roots for y in roots)
+        yield "The union of two subgroups is a subgroup.", all(h | k in subgroups for h in subgroups for k in subgroups)
+        yield "Every subgroup is normal.", normal == subgroups
+        yield "If K is normal in H, and H is normal in G, then K is normal in G.", not any(
+            k < h and is_normal(k, h) for k in subgroups - normal for h in normal
+        )
+        yield "Every divisor of the order of G is the order of a subgroup.", all(
+            n in orders for n in range(1, len(group) + 1) if len(group) % n == 0
+        )
+
+    def is_refuted(self, statement, answer):
+        known = self.check_equations(answer)
+        h, k = known.get("H"), known.get("K")
+        if "x" in known:
+            [x], [y] = known["x"], known["y"]
+            if statement.startswith("xy = yx"):
+                return times(x, y) != times(y, x)
+            if statement.startswith("If x² = y²"):
+                return x != y and times(x, x) == times(y, y)
+            return times(x, x) == times(y, y) == E != product([x, y, x, y])
+        if "union" in statement:
+            x, y = (self.elements[name] for name in re.search(r"has (\S+) from H and (\S+) from K.*But \1 · \2 =", answer).groups())
+            return x in h and y in k and times(x, y) not in h | k
+        if "normal" in statement:
+            x, member = (self.elements[name] for name in re.search(r"coset (\S+) · . has \1 · (\S+) =", answer).groups())
+            is_chain = k is None or (k < h and is_normal(k, h) and is_normal(h, self.group))
+            return is_chain and member in (k or h) and conjugate(x, member) not in (k or h)
+        divisor = int(re.search(r"Take (\d+)", answer)[1])
+        orders = sorted({len(h) for h in self.subgroups.values()})
+        return len(self.group) % divisor == 0 and divisor not in orders and f"are {str(orders)[1:-1]}, and" in answer
 
 
 def proofread(arguments, seed):
