@@ -2,10 +2,34 @@
 # Tests the output and exit codes of the built program, $PROGRAM. It runs in an empty folder.
 set -eu
 
-"$PROGRAM" "2 3 1 5 4" > out
-grep -qF '(1 2 3)(4 5)' out
+expect_exit() {
+  expected_code=$1
+  shift
+  code=0
+  "$PROGRAM" "$@" > out 2> err || code=$?
+  [ "$code" = "$expected_code" ] || { echo "expected $expected_code, got $code: $(cat err)"; exit 1; }
+}
 
-code=0
-"$PROGRAM" "(1 2" 2> err || code=$?
-[ "$code" = 2 ]
+# The examples in README.md.
+expect_exit 0 "(1 2 3 4)" "(1 3)" -o square.html
+grep -qF 'A group of order 8' square.html
+grep -qF 'Worked answers' square.html
+expect_exit 0 "2 3 1 4" "2 1 4 3" --seed 7 --no-answers -o students.html
+grep -qF 'A group of order 12' students.html
+[ "$(grep -cF 'Worked answers' students.html)" = 0 ]
+
+expect_exit 1 "(1 2 3 4 5)" "(1 2)"
+grep -qF 'more than 60 elements' err
+expect_exit 2 "(1 2"
 grep -qF brackets err
+expect_exit 2 "$(printf '(1 \377)')"
+expect_exit 3 "(1 2)" -o missing/out.html
+
+# About the longest argument that a command can be given: 300 cycles of 60 points.
+expect_exit 0 "$(seq 18000 | xargs -n 60 | sed 's/.*/(&)/' | tr -d '\n')"
+grep -qF 'A group of order 60' out
+
+# Thousands of generators.
+expect_exit 0 $(seq 5000 | sed 's/.*/(12345) (12)(34)/')
+grep -qF 'G has 59 subgroups.' out
+expect_exit 1 $(seq 20000 | sed 's/.*/(&,99999)/')
