@@ -18,3 +18,20 @@
 5. The diagram joins two subgroups when one contains the other with none between, and only then.
 6. An exercise asks for a counterexample only when the program has found one.
 7. Every worked answer is right.
+
+## Other rules
+- The generators are called a, b, c, d, f and so on, in the order given, skipping e, i, l and o. With more
+  than nineteen, they're g₁, g₂ and so on. One that's repeated, or is the identity, keeps its letter but
+  appears in no name.
+- Of two products that are equally short, the first in the alphabet is the name. Repeats are written as
+  powers, as in a²b and (ab)³.
+- Points are numbered from 1, and needn't be consecutive. Cycles that share a point are refused, and
+  aren't multiplied.
+- If no cycle of a permutation has a space or a comma, each digit is a point, so (12) swaps 1 and 2. A
+  mixture such as (3 4)(12) is refused, since 12 could be one point.
+- The empty set isn't a subgroup. Subgroups are numbered from the smallest up.
+- A subgroup's layer is the number of prime factors in its order, and its color shows the order.
+- A table that's too wide for the page is split into parts, each with all the rows.
+- An exercise that would be pointless in the group is left out, so the trivial group has none. A statement
+  that's true of the group isn't mentioned.
+- The seed is 1 unless it's given, and it's printed beside the exercises. It changes nothing above them.

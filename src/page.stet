@@ -136,7 +136,7 @@ fn subgroup_diagram(lattice: Lattice) -> Html {
     <h2>Subgroup diagram</h2>
     <p>A line joins two subgroups when the upper one contains the lower one, with no subgroup between.
     Each box has a subgroup's name and its order, and the orders in a layer all have the same number
-    of prime factors.</p>
+    of prime factors, counting repeats.</p>
     <figure>{diagram.draw(lattice, arranged)}</figure>
     </section>
     """
