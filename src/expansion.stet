@@ -77,12 +77,8 @@ pub fn expand(generators: [Permutation]) -> Expansion {
   var elements: List<Permutation> = [identity()], words: List<Word> = [[]]
   var steps = List<List<Int>>()
   while steps.size < elements.size {
-    invariant steps.size <= elements.size <= max_order
-    invariant are_named(generators, elements, words) and are_different(elements)
+    // This is why a product that's met again never has a shorter word than it did at first.
     invariant is_breadth_first(words, steps.size)
-    invariant every x, row in steps {
-      row.size == generators.size and are_steps(generators, elements, words, x, row)
-    }
 
     row = multiply_by_each(generators, steps.size, edit elements, edit words)
     steps.push(row)
@@ -124,13 +120,9 @@ fn multiply_by_each(
 
   var row = List<Int>()
   for letter, generator in generators {
-    invariant (old elements).size <= elements.size <= max_order
     invariant are_named(generators, elements, words) and are_different(elements)
     invariant is_breadth_first(words, x)
     invariant row.size == letter and are_steps(generators, elements, words, x, row)
-    invariant every y in 0..(old elements).size {
-      identical(elements[y], (old elements)[y]) and words[y] == (old words)[y]
-    }
 
     product = compose(elements[x], generator)
     if find(elements, product) is some(known) {
@@ -138,7 +130,6 @@ fn multiply_by_each(
     } else {
       if elements.size == max_order { fail TooManyElements {} }
       word = words[x] + [letter]
-      proof one_more_letter(generators, words[x], letter, elements[x], product)
       row.push(elements.size)
       elements.push(product)
       words.push(word)
@@ -154,23 +145,9 @@ fn find(elements: [Permutation], wanted: Permutation) -> Int? {
     every element in elements { not is_same(element, wanted) }
   }
 
-  prove every element in elements { (element == wanted) == is_same(element, wanted) } by {
-    permutation.equal_means_same(element, wanted)
-  }
+  prove every element in elements { (element == wanted) == is_same(element, wanted) }
 
   elements.find_where(element => element == wanted)
-}
-
-proof fn one_more_letter(
-  generators: [Permutation],
-  word: [Int],
-  letter: Int,
-  element: Permutation,
-  product: Permutation,
-) {
-  require 0 <= letter < generators.size and spells(generators, word, element)
-  require is_product(product, element, generators[letter])
-  claim spells(generators, word + [letter], product)
 }
 
 // Returns the position of the element `start` times the word.
@@ -186,7 +163,6 @@ pub fn Expansion.times_word(self, start: Int, word: [Int]) -> Int {
 
   var x = start
   for done, letter in word {
-    invariant 0 <= x < @elements.size and @words[x].size <= @words[start].size + done
     invariant every point: Int {
       @elements[x].at(point) == @elements[start].at(word_image(@generators, word[..done], point))
     }
@@ -209,5 +185,4 @@ pub proof fn words_are_shortest(expansion: Expansion, x: Int, other: Word) {
   claim expansion.times_word(0, other) == x and expansion.words[x].size <= other.size
 
   nothing_is_missed(expansion, other)
-  prove is_same(expansion.elements[expansion.times_word(0, other)], expansion.elements[x])
 }

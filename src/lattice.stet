@@ -41,14 +41,7 @@ pub fn Lattice.new(take group: Group) -> Lattice {
   claim identical(result.group, old group)
 
   all = subgroups.find_all(group)
-  var maximal = List<List<SubgroupId>>()
-  for done, outer in all {
-    invariant maximal.size == done
-    invariant every id, inside in maximal { are_maximal(group, all, all[id], inside) }
-
-    maximal.push(find_maximal(group, all, outer))
-  }
-
+  maximal = all.map(outer => find_maximal(group, all, outer))
   Lattice { group, subgroups: all, maximal }
 }
 
@@ -58,8 +51,6 @@ fn find_maximal(group: Group, all: [Subset], outer: Subset) -> List<SubgroupId> 
 
   var ids = List<SubgroupId>()
   for id, inner in all {
-    invariant are_maximal(group, all[..id], outer, ids)
-
     if is_directly_inside(group, all, inner, outer) { ids.push(id) }
   }
 

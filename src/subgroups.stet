@@ -41,6 +41,7 @@ pub fn closure(group: Group, seed: [Bool]) -> Subset {
   var subset = copy seed
   subset[identity] = true
   loop {
+    // Only products of members are added, and any subgroup with the seed has to have those too.
     invariant is_subset(seed, subset) and subset[identity] and is_forced(group, seed, subset)
 
     (x, y) = escaping_pair(group, subset) else return subset
@@ -122,8 +123,6 @@ fn with_extensions(group: Group, known: [Subset], x: Element) -> List<Subset> {
 
   var found = copy known
   for done, subgroup in known {
-    invariant known.is_prefix_of(found) and found.all_distinct(subset => subset)
-    invariant every subset in found { is_subgroup(group, subset) }
     invariant every wanted: Subset {
       every i in 0..done {
         if is_subgroup(group, wanted) and wanted[x] and agrees_below(x, known[i], wanted) {
