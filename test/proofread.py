@@ -8,9 +8,11 @@ import html
 import os
 import random
 import re
+import string
 import subprocess
 
 RAISED = str.maketrans("⁰¹²³⁴⁵⁶⁷⁸⁹", "0123456789")
+LOWERED = str.maketrans("0123456789", "₀₁₂₃₄₅₆₇₈₉")
 E = frozenset()
 
 
@@ -51,6 +53,23 @@ def distances(generators):
             return None
         latest, length = {times(g, x) for x in latest for g in generators} - found.keys(), length + 1
     return found
+
+
+def first_words(generators, lengths):
+    """Each element's name, as generators' positions: the first in the alphabet of the shortest products."""
+    words = {E: []}
+    for x in sorted(lengths.keys() - {E}, key=lengths.get):
+        rests = [times(inverse(g), x) for g in generators]
+        words[x] = min([i] + words[rest] for i, rest in enumerate(rests) if lengths[rest] == lengths[x] - 1)
+    return words
+
+
+def prime_factor_count(n):
+    return 0 if n == 1 else 1 + prime_factor_count(n // next(p for p in range(2, n + 1) if n % p == 0))
+
+
+def lowered(n):
+    return str(n).translate(LOWERED)
 
 
 def inverse(x):
@@ -103,6 +122,7 @@ class Page:
         self.check_table()
         self.check_subgroups()
         self.check_diagram()
+        self.check_layers()
         self.check_exercises()
 
     def set_of(self, names):
@@ -114,18 +134,25 @@ class Page:
         defined = re.search('id="generators">(.*?)<', self.text)[1].split(", ")
         by_letter = {d.split(" = ")[0]: from_cycles(d) for d in defined}
         assert list(by_letter.values()) == generators
+        alphabet = [letter for letter in string.ascii_lowercase if letter not in "eiloxyz"]
+        if len(generators) > len(alphabet):
+            alphabet = [f"g{lowered(i + 1)}" for i in range(len(generators))]
+        assert list(by_letter) == alphabet[: len(generators)]
         listed = re.findall("<li><b>(.*?)</b> = (.*?)</li>", self.text)
         self.elements = {name: from_cycles(cycles) for name, cycles in listed}
         assert len(listed) == len(self.group) and set(self.elements.values()) == self.group
         assert f"<h1>A group of order {len(self.group)}</h1>" in self.text
+        words = first_words(generators, self.lengths)
         for name, x in self.elements.items():
             assert product(by_letter[letter] for letter in letters(name)) == x, name
             assert len(letters(name)) == self.lengths[x], name
+            assert letters(name) == [alphabet[i] for i in words[x]], name
 
     def check_table(self):
         entries = []
         for part in re.findall('<table class="products.*?</table>', self.text, re.S):
             head, *rows = [cells(row) for row in re.findall("<tr>.*?</tr>", part)]
+            assert [row[0] for row in rows] == list(self.elements)
             entries += [(row[0], y, z) for row in rows for y, z in zip(head[1:], row[1:], strict=True)]
         every_pair = sorted((x, y) for x in self.elements for y in self.elements)
         for first, second in (0, 1), (0, 2), (1, 2):  # Each cell once, and no repeat in a row or a column.
@@ -139,6 +166,9 @@ class Page:
         self.subgroups = {row[0]: self.set_of(row[2]) for row in rows}
         expected = all_subgroups(self.group)
         assert len(rows) == len(expected) and set(self.subgroups.values()) == expected
+        assert f"G has {len(expected)} subgroup" in self.text
+        assert [len(h) for h in self.subgroups.values()] == sorted(map(len, expected))
+        assert list(self.subgroups) == ["{e}", *(f"H{lowered(i)}" for i in range(1, len(rows)))][:-1] + ["G"]
         self.covers = []
         for label, order, _, maximal in rows:
             inside = {name: h for name, h in self.subgroups.items() if h < self.subgroups[label]}
@@ -165,6 +195,22 @@ class Page:
                 for left, top, right, bottom in boxes:
                     assert top >= y0 or bottom <= y1 or right < min(x0, x1) or left > max(x0, x1)
         assert sorted(joined) == sorted(self.covers)
+
+    def check_layers(self):
+        """A box's height on the page and its color have to say what its order does, and no more."""
+        width, height = map(int, re.search(r'viewBox="0 0 (\d+) (\d+)"', self.text).groups())
+        pattern = r'<title>(.*)</title>\n<rect x="(\d+)" y="(\d+)" width="(\d+)" height="(\d+)".*? fill="(.*?)".*\n.*>(.+)</text>'
+        boxes, layers, colors = re.findall(pattern, self.text), set(), set()
+        assert len(boxes) == len(self.subgroups)
+        for members, *numbers, fill, label in boxes:
+            x, y, box_width, box_height = map(int, numbers)
+            assert self.set_of(members) == self.subgroups[label]
+            assert x + box_width <= width and y + box_height <= height
+            layers.add((prime_factor_count(len(self.subgroups[label])), y))
+            colors.add((len(self.subgroups[label]), fill))
+        heights = sorted({y for _, y in layers}, reverse=True)
+        assert sorted(layers) == list(enumerate(heights))
+        assert len(colors) == len({order for order, _ in colors}) == len({fill for _, fill in colors})
 
     def value(self, term, known):
         """Works out one side of an equation, as a set: an element is a set of one."""
