@@ -3,6 +3,7 @@
 
 It shares nothing with the program. A permutation here is a frozenset of (point, image) pairs.
 """
+import collections
 import functools
 import html
 import os
@@ -18,7 +19,7 @@ E = frozenset()
 
 def from_cycles(text):
     cycles = [[int(point) for point in cycle.split()] for cycle in re.findall(r"\((.*?)\)", text)]
-    return frozenset(pair for c in cycles if len(c) > 1 for pair in zip(c, c[1:] + c[:1]))
+    return shared(frozenset(pair for c in cycles if len(c) > 1 for pair in zip(c, c[1:] + c[:1])))
 
 
 def to_cycles(images):
@@ -34,22 +35,38 @@ def to_cycles(images):
 
 
 @functools.cache
+def shared(x):
+    """Makes equal permutations one object, which is much quicker to look up."""
+    return x
+
+
+@functools.cache
 def times(x, y):
     left, right = dict(x), dict(y)
     images = ((p, left.get(right.get(p, p), right.get(p, p))) for p in {*left, *right})
-    return frozenset((p, image) for p, image in images if p != image)
+    return shared(frozenset((p, image) for p, image in images if p != image))
+
+
+@functools.cache
+def inverse(x):
+    return shared(frozenset((image, point) for point, image in x))
+
+
+def forget_products():
+    for cached in shared, times, inverse:
+        cached.cache_clear()
 
 
 def product(factors):
     return functools.reduce(times, factors, E)
 
 
-def distances(generators):
-    """The length of a shortest product for each element, or None if there are over sixty."""
+def distances(generators, most=60):
+    """The length of a shortest product for each element, or None if there are too many."""
     found, latest, length = {}, {E}, 0
     while latest:
         found.update((x, length) for x in latest)
-        if len(found) > 60:
+        if len(found) > most:
             return None
         latest, length = {times(g, x) for x in latest for g in generators} - found.keys(), length + 1
     return found
@@ -70,10 +87,6 @@ def prime_factor_count(n):
 
 def lowered(n):
     return str(n).translate(LOWERED)
-
-
-def inverse(x):
-    return frozenset((image, point) for point, image in x)
 
 
 def conjugate(y, x):
@@ -344,6 +357,7 @@ def proofread(arguments, seed):
     else:
         assert (run.returncode, run.stderr) == (0, ""), run.stderr
         Page(run.stdout, generators)
+    forget_products()
 
 
 def cycle(points):
@@ -383,9 +397,66 @@ def random_case(rng):
     return [shuffled() for _ in range(rng.randint(1, 3))]
 
 
+# Permutations that are drawn blindly nearly always make a tiny group or a vast one. So others are
+# drawn from these groups, which are rich in subgroups of up to sixty elements.
+SOURCES = [
+    ["(1 2)", "(3 4)", "(5 6)"],
+    ["(1 2 3 4)", "(1 2)"],  # S4
+    ["(1 2 3 4 5)", "(1 2)"],  # S5
+    ["(1 2)", "(1 3)(2 4)", "(1 5)(2 6)(3 7)(4 8)"],  # A Sylow 2-subgroup of S8
+    ["(1 2)", "(1 2 3)", "(1 4 7)(2 5 8)(3 6 9)"],  # S3 wr C3
+    ["(1 2)", "(1 2 3)", "(1 4)(2 5)(3 6)"],  # S3 wr C2
+    ["(1 2 3 4)", "(1 5 9)(2 6 10)(3 7 11)(4 8 12)"],  # C4 wr C3
+    ["(1 2 3 4 5)", "(2 5)(3 4)", "(1 6)(2 7)(3 8)(4 9)(5 10)"],  # D5 wr C2
+    ["(1 2 3 4 5 6 7)", "(1 3)(2 6)(4 5)(7 8)"],  # The affine maps of the field of order 8
+    ["(1 2 3 4)(5 6 7 8)", "(2 5 6)(4 7 8)", "(2 4)(5 8)(6 7)"],  # GL(2, 3)
+]
+
+
+def metacyclic(rng, order):
+    """Generators with aᵐ = e, bⁿ = aᵗ and ba = aʳb. They multiply the points aⁱbʲ on the left."""
+    shapes = [(m, order // m) for m in range(1, order + 1) if order % m == 0]
+    m, n, r = rng.choice([(m, n, r) for m, n in shapes for r in range(1, m + 1) if (r**n - 1) % m == 0])
+    t = rng.choice([t for t in range(m) if t * (r - 1) % m == 0])
+    points = [(i, j) for i in range(m) for j in range(n)]
+    a = {i + m * j + 1: (i + 1) % m + m * j + 1 for i, j in points}
+    b = {i + m * j + 1: (i * r + t * (j == n - 1)) % m + m * ((j + 1) % n) + 1 for i, j in points}
+    return [to_cycles(a), to_cycles(b)]
+
+
+def draw_from_product(rng):
+    """Two to four elements of a source times a small group, with their points renumbered."""
+    drawn, free_points = [{} for _ in range(rng.randint(2, 4))], rng.sample(range(1, 100), 30)
+    for factor in rng.choice(SOURCES), metacyclic(rng, rng.randint(1, 8)):
+        generators, number = [from_cycles(text) for text in factor], collections.defaultdict(free_points.pop)
+        for images in drawn:
+            x = product(rng.choices(generators, k=rng.randint(0, 8)))
+            images.update((number[point], number[image]) for point, image in sorted(x))
+    return [to_cycles(images) for images in drawn]
+
+
+def varied_cases(rng):
+    """Groups of every order up to seventy. Those that would look isomorphic to an earlier one are dropped."""
+    candidates = [draw_from_product(rng) for _ in range(2500)]
+    candidates += [metacyclic(rng, order) for order in range(1, 71) for _ in range(20)]
+    by_kind = {}
+    for arguments in dict.fromkeys(map(tuple, candidates)):
+        generators = [from_cycles(argument) for argument in arguments]
+        if group := distances(generators, 70):
+            square_roots = collections.Counter(times(x, x) for x in group)
+            center = [x for x in group if all(times(x, g) == times(g, x) for g in generators)]
+            by_kind.setdefault((len(group), len(center), *sorted(square_roots.values())), list(arguments))
+        forget_products()
+    # If the drawing goes stale, this says so.
+    assert {order for order, *_ in by_kind} == set(range(1, 71))
+    assert sum(12 < order <= 60 for order, *_ in by_kind) >= 150
+    return list(by_kind.values())
+
+
 if __name__ == "__main__":
     rng = random.Random(1)
-    for seed, arguments in enumerate(CASES + [random_case(rng) for _ in range(200)]):
+    drawn = [random_case(rng) for _ in range(200)] + varied_cases(rng)
+    for seed, arguments in enumerate(CASES + drawn):
         try:
             proofread(arguments, seed)
         except Exception:
