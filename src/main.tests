@@ -22,6 +22,19 @@ test "the students' copy is the same page, without the answers" with scenarios {
   })
 }
 
+test "the seed changes nothing above the exercises" with scenarios {
+  with_tool(() => {
+    usual = run_command("(1234) (13)").stdout
+    expect usual == run_command("(1234) (13) --seed 1").stdout
+
+    for seed in [0, 2, -1, Int.min_value(), Int.max_value()] {
+      (above, below) = run_command("(1234) (13) --seed {seed}").stdout.cut_text("<h2>Exercises")
+      expect above == usual.cut_text("<h2>Exercises").0
+      expect below is some(exercises) and exercises.contains("set {seed}<")
+    }
+  })
+}
+
 test "a refusal leaves an earlier handout alone" with scenarios {
   with_tool(() => {
     write_file("old.html", "old")

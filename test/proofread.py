@@ -257,15 +257,28 @@ class Page:
         questions = re.search('<ol class="questions">(.*?)</ol>|too small', self.text, re.S)[1] or ""
         answers = re.findall('<li><p class="asked">(.*?)</p>(.*?)</li>', self.text)
         assert [question for question, _ in answers] == re.findall("<li>(.*?)</li>", questions)
-        asked = []
+        asked, calculations = [], []
         for question, answer in answers:
             answer = re.sub("</?p>", " ", answer)
             if statement := re.fullmatch("Find a counterexample .*“(.*)”", question):
                 asked.append(statement[1])
                 assert self.is_refuted(statement[1], answer), (question, answer)
             else:
+                calculations.append(question)
                 assert self.is_solved(question, answer), (question, answer)
+        openings = [opening for opening, has_a_point in self.calculations() if has_a_point]
+        assert len(calculations) == len(openings) and all(map(str.startswith, calculations, openings))
         assert asked == [statement for statement, is_true in self.statements() if not is_true]
+
+    def calculations(self):
+        """How each kind of question starts, and whether this group has anything to ask it about."""
+        group, cyclic = self.group, [distances([x]).keys() for x in self.group]
+        yield "Work out", len(group) > 1
+        yield "Find the order", len(group) > 1
+        yield "Solve", len(group) > 3
+        yield "Which subgroup", any(not (h <= k or k <= h) for h in cyclic for k in cyclic)
+        yield "List the left cosets", len(self.subgroups) > 2
+        yield "Find the centralizer", any(times(x, y) != times(y, x) for x in group for y in group)
 
     def is_solved(self, question, answer):
         group, named = self.group, self.elements
@@ -277,6 +290,8 @@ class Page:
         if m := re.fullmatch(r"Find the order and the inverse of x = (.+)\.", question):
             self.check_equations(question + answer)
             order, undo = re.search(r"order is (\d+), and the inverse is .* = (.+)\.", answer).groups()
+            steps = re.search(r"until e appears: (.*?)\. ", answer)[1].split(", ")
+            assert [len(letters(step.split(" = ")[0])) for step in steps] == list(range(1, int(order) + 1))
             return int(order) == len(distances([named[m[1]]])) and named[undo] == inverse(named[m[1]])
         if re.fullmatch(r"Solve .* for x\.", question):
             return "x" in self.check_equations(answer + question)
@@ -341,6 +356,11 @@ class Page:
             return x in h and y in k and times(x, y) not in h | k
         if "normal" in statement:
             x, member = (self.elements[name] for name in re.search(r"coset (\S+) · . has \1 · (\S+) =", answer).groups())
+            if k is not None:
+                for letter, inner, outer in ("K", k, h), ("H", h, self.group):
+                    shown = re.search(f"{letter} is normal in .: its cosets there are {letter} itself(.*?)\\. ", answer)[1]
+                    cosets = [inner, *map(self.set_of, re.findall(r"\{.*?\}", shown))]
+                    assert len(cosets) * len(inner) == len(outer) and frozenset().union(*cosets) == outer
             is_chain = k is None or (k < h and is_normal(k, h) and is_normal(h, self.group))
             return is_chain and member in (k or h) and conjugate(x, member) not in (k or h)
         divisor = int(re.search(r"Take (\d+)", answer)[1])
@@ -348,8 +368,21 @@ class Page:
         return len(self.group) % divisor == 0 and divisor not in orders and f"are {str(orders)[1:-1]}, and" in answer
 
 
+def respelled(cycles, rng):
+    """Writes a permutation in one of the ways that README.md allows."""
+    images = dict(from_cycles(cycles))
+    last, ways = max(images, default=1), [cycles, cycles.replace(" ", ","), cycles.replace(")(", ") (")]
+    if last < 10:
+        ways.append(cycles.replace(" ", ""))
+    if last < 100:
+        listed = [images.get(point, point) for point in range(1, last + 1)]
+        ways += [" ".join(map(str, listed)), str(listed)]
+    return rng.choice(ways)
+
+
 def proofread(arguments, seed):
-    command = [os.environ["PROGRAM"], "--seed", str(seed), *arguments]
+    rng = random.Random(seed)
+    command = [os.environ["PROGRAM"], "--seed", str(seed), *(respelled(argument, rng) for argument in arguments)]
     run = subprocess.run(command, capture_output=True, encoding="utf-8", timeout=60)
     generators = [from_cycles(argument) for argument in arguments]
     if distances(generators) is None:
