@@ -16,7 +16,7 @@ pub type Expansion {
   // `steps[x][letter]` is the position of the element x times that generator.
   steps: List<List<Int>>,
 }
-  claim 1 <= @elements.size <= max_order
+  claim 1 <= @elements.size <= 60
   claim are_named(@generators, @elements, @words)
   claim are_different(@elements)
   claim @steps.size == @elements.size
@@ -70,13 +70,28 @@ spec fn are_steps(
   }
 }
 
+// Whether more than sixty different permutations are products of the generators. The number is the
+// spec's, and is written out so that a slip in `max_order` can't change it.
+pub spec fn makes_over_sixty(generators: [Permutation]) -> Bool {
+  any elements: List<Permutation>, words: List<Word> { are_over_sixty(generators, elements, words) }
+}
+
+spec fn are_over_sixty(generators: [Permutation], elements: [Permutation], words: [Word]) -> Bool {
+  opaque
+  elements.size > 60 and are_named(generators, elements, words) and are_different(elements)
+}
+
 // The identity comes first, and the rest follow in order of their words' lengths.
 pub fn expand(generators: [Permutation]) -> Expansion {
+  claim terminates
   claim if succeeds { identical(result.generators, generators) }
+  claim if fails { makes_over_sixty(generators) }
 
   var elements: List<Permutation> = [identity()], words: List<Word> = [[]]
   var steps = List<List<Int>>()
   while steps.size < elements.size {
+    decreases max_order - steps.size
+
     // This is why a product that's met again never has a shorter word than it did at first.
     invariant is_breadth_first(words, steps.size)
 
@@ -106,6 +121,7 @@ fn multiply_by_each(
   proved require 0 <= x < elements.size <= max_order
   proved require are_named(generators, elements, words) and are_different(elements)
   proved require is_breadth_first(words, x)
+  claim if fails { makes_over_sixty(generators) }
   claim if succeeds {
     (old elements).size <= elements.size <= max_order
       and are_named(generators, elements, words)
@@ -128,11 +144,14 @@ fn multiply_by_each(
     if find(elements, product) is some(known) {
       row.push(known)
     } else {
-      if elements.size == max_order { fail TooManyElements {} }
       word = words[x] + [letter]
       row.push(elements.size)
       elements.push(product)
       words.push(word)
+      if elements.size > max_order {
+        prove are_over_sixty(generators, elements, words)
+        fail TooManyElements {}
+      }
     }
   }
 

@@ -1,5 +1,5 @@
 // A group's multiplication table. From here on, an element is its position in the expansion.
-import ./expansion { Expansion, Word, are_different, expand }
+import ./expansion { Expansion, Word, are_different, expand, makes_over_sixty }
 import ./permutation { Permutation, is_product }
 
 pub type Element = Int
@@ -20,7 +20,9 @@ spec fn are_products(elements: [Permutation], x: Int, row: [Int]) -> Bool {
 }
 
 pub fn generate(generators: [Permutation]) -> Group {
+  claim terminates
   claim if succeeds { identical(result.expansion.generators, generators) }
+  claim if fails { makes_over_sixty(generators) }
 
   expanded = expand(generators)
   var products = List<List<Element>>()
