@@ -1,15 +1,26 @@
 // Exercises that ask for a counterexample.
 import random
 import ./cosets { left_coset, representatives, right_coset }
-import ./counterexamples { Counterexample, Statement, Witness, is_genuine }
+import ./counterexamples { Counterexample, Statement, Witness, is_genuine, is_true_of }
 import ./exercises { Exercise }
 import ./group { Element, Group }
 import ./lattice { Lattice, SubgroupId }
 import ./names { name, product_text, set_text }
 
 pub fn choose(lattice: Lattice, edit rng: random.Rng) -> List<Exercise> {
+  // A counterexample is asked for whenever the group has one, and never to a statement that's true.
+  claim result.map(exercise => exercise.question)
+    == Statement.all
+      .filter(statement => not is_true_of(lattice.group, statement))
+      .map(question_about)
+
   var chosen = List<Exercise>()
-  for statement in Statement.all {
+  for done, statement in Statement.all {
+    invariant chosen.map(exercise => exercise.question)
+      == Statement.all[..done]
+        .filter(each => not is_true_of(lattice.group, each))
+        .map(question_about)
+
     if counterexamples.find(lattice, statement, edit rng) is some(example) {
       chosen.push(ask_for(lattice, example))
     }
@@ -22,11 +33,13 @@ pub fn choose(lattice: Lattice, edit rng: random.Rng) -> List<Exercise> {
 // they hold one.
 fn ask_for(lattice: Lattice, example: Counterexample) -> Exercise {
   proved require is_genuine(lattice, example)
+  claim result.question == question_about(example.statement())
 
-  Exercise {
-    question: "Find a counterexample in G to this statement: “{example.statement().text}”",
-    answer: explain(lattice, example),
-  }
+  Exercise { question: question_about(example.statement()), answer: explain(lattice, example) }
+}
+
+fn question_about(statement: Statement) -> Text {
+  "Find a counterexample in G to this statement: “{statement.text}”"
 }
 
 fn explain(lattice: Lattice, example: Counterexample) -> List<Text> {

@@ -15,6 +15,55 @@ pub table Statement       | text: Str {
   lagrange_has_a_converse | "Every divisor of the order of G is the order of a subgroup."
 }
 
+// What each statement means. It's written from the words above, and knows nothing of the search.
+pub spec fn is_true_of(group: Group, statement: Statement) -> Bool {
+  opaque
+  products = group.products
+  order = products.size
+  match statement {
+    :commutative => every x in 0..order, y in 0..order { products[x][y] == products[y][x] }
+    :square_roots_are_unique => every x in 0..order, y in 0..order {
+      if products[x][x] == products[y][y] { x == y }
+    }
+    :involutions_are_closed => every x in 0..order, y in 0..order {
+      if products[x][x] == identity and products[y][y] == identity {
+        products[products[x][y]][products[x][y]] == identity
+      }
+    }
+    :unions_are_subgroups => every h: Subset, k: Subset {
+      if is_subgroup(group, h) and is_subgroup(group, k) { is_union_closed(group, h, k) }
+    }
+    :subgroups_are_normal => every h: Subset {
+      if is_subgroup(group, h) { is_normal(group, h) }
+    }
+    :normality_is_transitive => every k: Subset, h: Subset {
+      if is_subgroup(group, k) and is_subgroup(group, h) and is_normal_chain(group, k, h) {
+        is_normal(group, k)
+      }
+    }
+    :lagrange_has_a_converse => every divisor in 1..=order {
+      if order % divisor == 0 {
+        any h: Subset {
+          is_subgroup(group, h) and h.count(is_member => is_member) == divisor
+        }
+      }
+    }
+  }
+}
+
+spec fn is_union_closed(group: Group, h: [Bool], k: [Bool]) -> Bool {
+  opaque
+  h.size == k.size == group.products.size and every x in 0..h.size, y in 0..h.size {
+    if (h[x] or k[x]) and (h[y] or k[y]) { h[group.products[x][y]] or k[group.products[x][y]] }
+  }
+}
+
+// Whether K is normal in H, and H is normal in the group.
+spec fn is_normal_chain(group: Group, k: [Bool], h: [Bool]) -> Bool {
+  opaque
+  is_subset(k, h) and is_normal_in(group, k, h) and is_normal(group, h)
+}
+
 pub type Counterexample =
   | not_commuting(x: Element, y: Element)
   | same_square(x: Element, y: Element)
@@ -85,6 +134,7 @@ spec fn is_witness(lattice: Lattice, witness: Witness) -> Bool {
 }
 
 spec fn is_normal(group: Group, subset: [Bool]) -> Bool {
+  opaque
   every x in 0..subset.size {
     every h in 0..subset.size {
       if subset[h] { is_in_right_coset(group, subset, x, h) }
@@ -98,10 +148,16 @@ pub fn find(lattice: Lattice, statement: Statement, edit rng: random.Rng) -> Cou
     example.statement() == statement and is_genuine(lattice, example)
   }
 
+  claim (result is none) == is_true_of(lattice.group, statement)
+
   group = lattice.group
   var pairs = group.pairs(), ids = lattice.ids()
   rng.shuffle(edit pairs)
   rng.shuffle(edit ids)
+  prove every x in 0..group.order(), y in 0..group.order() { pairs.has((x, y)) }
+  prove every pair in pairs { group.has(pair.0) and group.has(pair.1) }
+  prove are_all_ids(lattice, ids)
+
   match statement {
     :commutative => {
       (x, y) = try pairs.first_where(((x, y)) => not group.commute(x, y))
@@ -127,29 +183,52 @@ pub fn find(lattice: Lattice, statement: Statement, edit rng: random.Rng) -> Cou
   }
 }
 
+// Whether the list has every subgroup's id, and nothing else.
+spec fn are_all_ids(lattice: Lattice, ids: [SubgroupId]) -> Bool {
+  (every id in ids { 0 <= id < lattice.subgroups.size })
+    and every id in 0..lattice.subgroups.size { ids.has(id) }
+}
+
 fn square(group: Group, x: Element) -> Element { group.times(x, x) }
 
 fn find_open_union(lattice: Lattice, ids: [SubgroupId]) -> Counterexample? {
+  proved require are_all_ids(lattice, ids)
+  claim (result is none) == is_true_of(lattice.group, :unions_are_subgroups)
   claim if result is some(example) {
     example is :open_union(_, _, _, _) and is_genuine(lattice, example)
   }
 
-  for first in ids {
-    for second in ids {
-      (left, right) = (lattice.subgroups[first], lattice.subgroups[second])
-      union = List.filled_by(left.size, x => left[x] or right[x])
-      (x, y) = escaping_pair(lattice.group, union) else continue
+  spec all = lattice.subgroups
+  for done, first in ids {
+    invariant every i in 0..done, id in 0..all.size {
+      0 <= ids[i] < all.size and is_union_closed(lattice.group, all[ids[i]], all[id])
+    }
 
-      // Each subgroup is closed, so x is in one of them and y is in the other.
-      return if left[x] {
-        :open_union(first, second, x, y)
-      } else {
-        :open_union(second, first, x, y)
-      }
+    for tried, second in ids {
+      invariant every i in 0..tried { is_union_closed(lattice.group, all[first], all[ids[i]]) }
+
+      if find_escape(lattice, first, second) is some(example) { return example }
     }
   }
 
   none
+}
+
+// Returns none if the union of the two subgroups is closed.
+fn find_escape(lattice: Lattice, first: SubgroupId, second: SubgroupId) -> Counterexample? {
+  require 0 <= first < lattice.subgroups.size and 0 <= second < lattice.subgroups.size
+  claim (result is none)
+    == is_union_closed(lattice.group, lattice.subgroups[first], lattice.subgroups[second])
+  claim if result is some(example) {
+    example is :open_union(_, _, _, _) and is_genuine(lattice, example)
+  }
+
+  (left, right) = (lattice.subgroups[first], lattice.subgroups[second])
+  union = List.filled_by(left.size, x => left[x] or right[x])
+  (x, y) = try escaping_pair(lattice.group, union)
+
+  // Each subgroup is closed, so x is in one of them and y is in the other.
+  if left[x] { :open_union(first, second, x, y) } else { :open_union(second, first, x, y) }
 }
 
 // Returns none if the subgroup is normal.
@@ -159,7 +238,7 @@ fn find_witness(lattice: Lattice, subgroup: SubgroupId) -> Witness? {
     witness.subgroup == subgroup and is_witness(lattice, witness)
   }
 
-  claim if result is none { is_normal(lattice.group, lattice.subgroups[subgroup]) }
+  claim (result is none) == is_normal(lattice.group, lattice.subgroups[subgroup])
 
   everything = List.filled(lattice.group.order(), true)
   (x, h) = try normality_failure(lattice.group, lattice.subgroups[subgroup], everything)
@@ -167,9 +246,13 @@ fn find_witness(lattice: Lattice, subgroup: SubgroupId) -> Witness? {
 }
 
 fn find_not_normal(lattice: Lattice, ids: [SubgroupId]) -> Counterexample? {
+  proved require are_all_ids(lattice, ids)
+  claim (result is none) == is_true_of(lattice.group, :subgroups_are_normal)
   claim if result is some(example) { example is :not_normal(_) and is_genuine(lattice, example) }
 
-  for id in ids {
+  for done, id in ids {
+    invariant every i in 0..done { is_normal(lattice.group, lattice.subgroups[ids[i]]) }
+
     if find_witness(lattice, id) is some(witness) { return :not_normal(witness) }
   }
 
@@ -177,13 +260,24 @@ fn find_not_normal(lattice: Lattice, ids: [SubgroupId]) -> Counterexample? {
 }
 
 fn find_not_transitive(lattice: Lattice, ids: [SubgroupId]) -> Counterexample? {
+  proved require are_all_ids(lattice, ids)
+  claim (result is none) == is_true_of(lattice.group, :normality_is_transitive)
   claim if result is some(example) {
     example is :not_transitive(_, _) and is_genuine(lattice, example)
   }
 
-  for id in ids {
+  spec all = lattice.subgroups
+  for done, id in ids {
+    invariant every i in 0..done, middle in 0..all.size {
+      if is_normal_chain(lattice.group, all[ids[i]], all[middle]) {
+        is_normal(lattice.group, all[ids[i]])
+      }
+    }
+
     witness = find_witness(lattice, id) else continue
-    for middle in ids {
+    for tried, middle in ids {
+      invariant every i in 0..tried { not is_normal_chain(lattice.group, all[id], all[ids[i]]) }
+
       (inner, outer) = (lattice.subgroups[id], lattice.subgroups[middle])
       is_chain = is_strictly_inside(inner, outer)
         and normality_failure(lattice.group, inner, outer) is none
@@ -192,10 +286,21 @@ fn find_not_transitive(lattice: Lattice, ids: [SubgroupId]) -> Counterexample? {
     }
   }
 
+  prove every id in 0..all.size, middle in 0..all.size {
+    if is_normal_chain(lattice.group, all[id], all[middle]) { is_normal(lattice.group, all[id]) }
+  }
+
+  prove every k: Subset {
+    if is_subgroup(lattice.group, k) {
+      any id in 0..all.size { identical(all[id], k) }
+    }
+  }
+
   none
 }
 
 fn find_missing_order(lattice: Lattice) -> Counterexample? {
+  claim (result is none) == is_true_of(lattice.group, :lagrange_has_a_converse)
   claim if result is some(example) {
     example is :missing_order(_) and is_genuine(lattice, example)
   }

@@ -54,9 +54,14 @@ fn table_row(expanded: Expansion, x: Element) -> List<Element> {
 
 pub fn Group.order(self) -> Int { @products.size }
 
+pub spec fn Group.has(self, x: Int) -> Bool { 0 <= x < @products.size }
+
 pub fn Group.elements(self) -> List<Element> { List.filled_by(@order(), x => x) }
 
 pub fn Group.pairs(self) -> List<(Element, Element)> {
+  claim every pair in result { @has(pair.0) and @has(pair.1) }
+  claim every x in 0..@order(), y in 0..@order() { result.has((x, y)) }
+
   @elements().flat_map(x => @elements().map(y => (x, y)))
 }
 
