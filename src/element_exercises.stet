@@ -2,6 +2,7 @@
 import random
 import ./exercises { Exercise, pick }
 import ./group { Element, Group, identity }
+import ./laws
 import ./names { name, product_text, raised }
 import ./notation { cycle_text }
 
@@ -64,10 +65,34 @@ fn power_of_x(exponent: Int) -> Text {
   if exponent == 1 { "x" } else { "x{raised(exponent)}" }
 }
 
-fn equation(group: Group, left: Element, right: Element, target: Element) -> Exercise {
+// The steps in solving left · x · right = target.
+data Working { undo_left: Element, undo_right: Element, halfway: Element, solution: Element }
+
+fn solve(group: Group, left: Element, right: Element, target: Element) -> Working {
+  require 0 <= left < group.order() and 0 <= right < group.order() and 0 <= target < group.order()
+  claim group.has(result.undo_left) and group.times(result.undo_left, left) == identity
+  claim group.has(result.undo_right) and group.times(right, result.undo_right) == identity
+  claim result.halfway == group.times(result.undo_left, target)
+  claim result.solution == group.times(result.halfway, result.undo_right)
+
+  // The answer solves the equation, and nothing else does.
+  claim every x in 0..group.order() {
+    (group.times(group.times(left, x), right) == target) == (x == result.solution)
+  } by {
+    laws.associative(group, left, x, right)
+    laws.undoes(group, result.undo_left, left, group.times(x, right))
+    laws.undoes(group, right, result.undo_right, x)
+    laws.undoes(group, result.undo_right, right, result.halfway)
+    laws.undoes(group, left, result.undo_left, target)
+  }
+
   (undo_left, undo_right) = (group.inverse(left), group.inverse(right))
   halfway = group.times(undo_left, target)
-  solution = group.times(halfway, undo_right)
+  Working { undo_left, undo_right, halfway, solution: group.times(halfway, undo_right) }
+}
+
+fn equation(group: Group, left: Element, right: Element, target: Element) -> Exercise {
+  Working { undo_left, undo_right, halfway, solution } = solve(group, left, right, target)
   Exercise {
     question: "Solve {name(group, left)} · x · {name(group, right)} = {name(group, target)} for x.",
     answer: [

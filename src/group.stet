@@ -1,5 +1,6 @@
 // A group's multiplication table. From here on, an element is its position in the expansion.
 import ./expansion { Expansion, Word, are_different, expand, makes_over_sixty }
+import ./laws
 import ./permutation { Permutation, is_product }
 
 pub type Element = Int
@@ -70,13 +71,45 @@ pub fn Group.times(self, x: Element, y: Element) -> Element { @products[x][y] }
 pub fn Group.commute(self, x: Element, y: Element) -> Bool { @times(x, y) == @times(y, x) }
 
 pub fn Group.inverse(self, x: Element) -> Element {
-  @products[x].find(identity) else panic("every row has the identity")
+  require 0 <= x < @order()
+  claim never panics
+  claim @has(result) and @times(x, result) == identity and @times(result, x) == identity
+
+  proof each_row_has_each_element_once(self, x)
+  inverse = @products[x].find(identity) else panic("every row has the identity")
+  proof laws.inverse_works_on_both_sides(self, x, inverse)
+  inverse
+}
+
+// The product of this many copies of x.
+pub spec fn Group.power(self, x: Element, exponent: Int) -> Element {
+  claim @has(result)
+
+  if exponent <= 0 or not @has(x) { identity } else { @products[@power(x, exponent - 1)][x] }
+}
+
+// Whether `order` is the least positive exponent that gives the identity.
+pub spec fn Group.is_order_of(self, x: Element, order: Int) -> Bool {
+  order >= 1 and @power(x, order) == identity and every n in 1..order { @power(x, n) != identity }
 }
 
 // Returns x, x², x³ and so on, up to the first that's the identity.
 pub fn Group.powers(self, x: Element) -> List<Element> {
+  require 0 <= x < @order()
+  claim never panics
+  claim terminates
+  claim every i, power in result { power == @power(x, i + 1) }
+  claim @is_order_of(x, result.size)
+
+  proof laws.identity_changes_nothing(self, x)
   var powers: List<Element> = [x], power = x
   while power != identity {
+    invariant 1 <= powers.size <= @order() and power == @power(x, powers.size)
+    invariant every i, each in powers { each == @power(x, i + 1) }
+    invariant every n in 1..powers.size { @power(x, n) != identity }
+    decreases @order() - powers.size
+
+    proof laws.powers_run_out(self, x, powers.size)
     power = @times(power, x)
     powers.push(power)
   }

@@ -1,0 +1,82 @@
+// The group laws, proved of the table. The proofs about worked answers start from these.
+import ./group { Element, Group, identity }
+import ./permutation { is_same }
+
+pub proof fn associative(group: Group, x: Element, y: Element, z: Element) {
+  require group.has(x) and group.has(y) and group.has(z)
+  claim group.times(group.times(x, y), z) == group.times(x, group.times(y, z))
+
+  spec elements = group.expansion.elements
+  prove is_same(
+    elements[group.times(group.times(x, y), z)],
+    elements[group.times(x, group.times(y, z))],
+  )
+}
+
+pub proof fn identity_changes_nothing(group: Group, x: Element) {
+  require group.has(x)
+  claim group.times(identity, x) == x and group.times(x, identity) == x
+
+  spec elements = group.expansion.elements
+  prove is_same(elements[group.times(identity, x)], elements[x])
+  prove is_same(elements[group.times(x, identity)], elements[x])
+}
+
+pub proof fn cancels(group: Group, x: Element, y: Element, z: Element) {
+  require group.has(x) and group.has(y) and group.has(z)
+  claim if group.times(x, y) == group.times(x, z) { y == z }
+  claim if group.times(y, x) == group.times(z, x) { y == z }
+
+  spec elements = group.expansion.elements
+  permutation.cancels(elements[group.times(x, y)], elements[y], elements[z], elements[x])
+  permutation.cancels(elements[group.times(y, x)], elements[y], elements[z], elements[x])
+}
+
+pub proof fn inverse_works_on_both_sides(group: Group, x: Element, y: Element) {
+  require group.has(x) and group.has(y) and group.times(x, y) == identity
+  claim group.times(y, x) == identity
+
+  associative(group, x, y, x)
+  identity_changes_nothing(group, x)
+  cancels(group, x, group.times(y, x), identity)
+}
+
+// If x and y are inverses, multiplying by one undoes multiplying by the other.
+pub proof fn undoes(group: Group, x: Element, y: Element, z: Element) {
+  require group.has(x) and group.has(y) and group.has(z) and group.times(x, y) == identity
+  claim group.times(x, group.times(y, z)) == z and group.times(group.times(z, x), y) == z
+
+  associative(group, x, y, z)
+  associative(group, z, x, y)
+  identity_changes_nothing(group, z)
+}
+
+pub proof fn inverse_is_a_power(group: Group, x: Element, order: Int) {
+  require group.has(x) and group.is_order_of(x, order)
+  claim group.inverse(x) == group.power(x, order - 1)
+
+  cancels(group, x, group.power(x, order - 1), group.inverse(x))
+}
+
+// Until the identity comes round again the powers all differ, so it can't take long.
+pub proof fn powers_run_out(group: Group, x: Element, count: Int) {
+  require group.has(x) and count >= 0
+  require every n in 1..count + 1 { group.power(x, n) != identity }
+  claim count < group.order()
+
+  prove every i in 0..count + 1, j in 0..i { group.power(x, i) != group.power(x, j) } by {
+    equal_powers(group, x, i, j)
+  }
+
+  pigeonhole_in_range(range_list(0, count + 1), n => group.power(x, n), 0, group.order())
+}
+
+proof fn equal_powers(group: Group, x: Element, i: Int, j: Int) {
+  require group.has(x) and 0 <= j <= i
+  claim if group.power(x, i) == group.power(x, j) { group.power(x, i - j) == identity }
+
+  if j > 0 {
+    cancels(group, x, group.power(x, i - 1), group.power(x, j - 1))
+    equal_powers(group, x, i - 1, j - 1)
+  }
+}
