@@ -1,6 +1,6 @@
 // Exercises that ask for a counterexample.
 import random
-import ./cosets { left_coset, representatives, right_coset }
+import ./cosets { are_nested, left_coset, representatives, right_coset }
 import ./counterexamples { Counterexample, Statement, Witness, is_genuine, is_true_of }
 import ./exercises { Exercise }
 import ./group { Element, Group }
@@ -43,6 +43,8 @@ fn question_about(statement: Statement) -> Text {
 }
 
 fn explain(lattice: Lattice, example: Counterexample) -> List<Text> {
+  proved require is_genuine(lattice, example)
+
   group = lattice.group
   match example {
     :not_commuting(x, y) => [
@@ -97,6 +99,8 @@ fn orders_text(lattice: Lattice) -> Text {
 }
 
 fn why_not_normal(lattice: Lattice, letter: Str, witness: Witness) -> Text {
+  proved require lattice.group.has(witness.x)
+
   group = lattice.group
   x = name(group, witness.x)
   right = set_text(group, right_coset(group, lattice.members(witness.subgroup), witness.x))
@@ -106,6 +110,8 @@ fn why_not_normal(lattice: Lattice, letter: Str, witness: Witness) -> Text {
 
 // The subgroup itself is always both a left coset and a right one, so only the others are shown.
 fn why_normal(group: Group, letter: Str, inner: [Element], outer: [Element]) -> Text {
+  proved require are_nested(group, inner, outer)
+
   others = representatives(group, inner, outer)[1..].map(x => {
     coset = set_text(group, left_coset(group, x, inner))
     "{name(group, x)} · {letter} = {letter} · {name(group, x)} = {coset}"

@@ -57,7 +57,12 @@ pub fn Group.order(self) -> Int { @products.size }
 
 pub spec fn Group.has(self, x: Int) -> Bool { 0 <= x < @products.size }
 
-pub fn Group.elements(self) -> List<Element> { List.filled_by(@order(), x => x) }
+pub fn Group.elements(self) -> List<Element> {
+  claim result == range_list(0, @products.size)
+  claim every x: Element { result.has(x) == @has(x) }
+
+  List.filled_by(@order(), x => x)
+}
 
 pub fn Group.pairs(self) -> List<(Element, Element)> {
   claim every pair in result { @has(pair.0) and @has(pair.1) }

@@ -1,7 +1,9 @@
 // A group's subgroups, and which of them lie directly inside which.
 import ./group { Element, Group }
 import ./names { lowered }
-import ./subgroups { Subset, are_all_subgroups, is_subgroup, is_subset }
+import ./subgroups {
+  Subset, are_all_subgroups, are_members, is_subgroup, is_subset, lists_subgroup,
+}
 
 // A subgroup's position in the lattice's list.
 pub type SubgroupId = Int
@@ -81,7 +83,13 @@ pub fn is_strictly_inside(inner: [Bool], outer: [Bool]) -> Bool {
 
 pub fn Lattice.ids(self) -> List<SubgroupId> { List.filled_by(@subgroups.size, id => id) }
 
-pub fn Lattice.members(self, id: SubgroupId) -> List<Element> { subgroups.members(@subgroups[id]) }
+pub fn Lattice.members(self, id: SubgroupId) -> List<Element> {
+  require 0 <= id < @subgroups.size
+  claim are_members(@subgroups[id], result) and lists_subgroup(@group, result)
+  claim result.size == subgroups.order(@subgroups[id])
+
+  subgroups.members(@subgroups[id])
+}
 
 // The members may be in any order, and have to form a subgroup.
 pub fn Lattice.id_of(self, members: [Element]) -> SubgroupId {

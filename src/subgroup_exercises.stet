@@ -1,5 +1,6 @@
 // Exercises on generated subgroups, cosets and centralizers.
 import random
+import ./conjugacy
 import ./cosets { left_coset, representatives, right_coset }
 import ./exercises { Exercise, pick }
 import ./group { Element, Group, identity }
@@ -94,7 +95,7 @@ fn cosets_of(lattice: Lattice, id: SubgroupId) -> Exercise {
 
 fn centralizer(lattice: Lattice, x: Element) -> Exercise {
   group = lattice.group
-  commuting = group.elements().filter(y => group.commute(x, y))
+  commuting = conjugacy.centralizer(group, x)
   starts = representatives(group, commuting, group.elements())
   conjugates = starts.map(y => group.times(group.times(y, x), group.inverse(y)))
   Exercise {

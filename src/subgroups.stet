@@ -1,5 +1,6 @@
 // Finds every subgroup of a group.
 import ./group { Element, Group, identity }
+import ./laws
 
 // For each element of the group, whether it's a member.
 pub type Subset = List<Bool>
@@ -25,12 +26,52 @@ pub spec fn is_forced(group: Group, seed: [Bool], subset: [Bool]) -> Bool {
   }
 }
 
-// In increasing order.
+pub spec fn is_increasing(list: [Int]) -> Bool {
+  every i in 0..list.size, j in 0..i { list[j] < list[i] }
+}
+
+// Whether the list has just the subset's members, in increasing order.
+pub spec fn are_members(subset: [Bool], list: [Element]) -> Bool {
+  is_increasing(list)
+    and (every x in list { 0 <= x < subset.size and subset[x] })
+    and (every x in 0..subset.size {
+      if subset[x] { list.has(x) }
+    })
+}
+
+// Whether the list has the members of a subgroup, in increasing order.
+pub spec fn lists_subgroup(group: Group, list: [Element]) -> Bool {
+  is_increasing(list)
+    and list.has(identity)
+    and (every x in list { group.has(x) })
+    and (every x in list, y in list { list.has(group.products[x][y]) })
+}
+
 pub fn members(subset: [Bool]) -> List<Element> {
+  claim are_members(subset, result)
+  claim result.size == order(subset)
+
   List.filled_by(subset.size, x => x).filter(x => subset[x])
 }
 
 pub fn order(subset: [Bool]) -> Int { subset.count(is_member => is_member) }
+
+// A finite subset that's closed under products is closed under inverses too.
+pub proof fn has_inverses(group: Group, list: [Element], x: Element) {
+  require lists_subgroup(group, list) and list.has(x)
+  claim list.has(group.inverse(x))
+
+  spec order = group.powers(x).size
+  laws.inverse_is_a_power(group, x, order)
+  has_powers(group, list, x, order - 1)
+}
+
+proof fn has_powers(group: Group, list: [Element], x: Element, exponent: Int) {
+  require lists_subgroup(group, list) and list.has(x)
+  claim list.has(group.power(x, exponent))
+
+  if exponent > 0 { has_powers(group, list, x, exponent - 1) }
+}
 
 // Returns the smallest subgroup that contains the seed.
 pub fn closure(group: Group, seed: [Bool]) -> Subset {
