@@ -1,6 +1,6 @@
 // Exercises that ask for a counterexample.
 import random
-import ./cosets { are_nested, left_coset, representatives, right_coset }
+import ./cosets { are_nested, cosets_agree, left_coset, representatives, right_coset }
 import ./counterexamples { Counterexample, Statement, Witness, is_genuine, is_true_of }
 import ./exercises { Exercise }
 import ./group { Element, Group }
@@ -69,12 +69,7 @@ fn explain(lattice: Lattice, example: Counterexample) -> List<Text> {
       "Take H = {described(lattice, witness.subgroup)}.",
       why_not_normal(lattice, "H", witness),
     ]
-    :not_transitive(witness, middle) => [
-      "Take K = {described(lattice, witness.subgroup)} and H = {described(lattice, middle)}.",
-      "K is normal in H: {why_normal(group, "K", lattice.members(witness.subgroup), lattice.members(middle))}.",
-      "H is normal in G: {why_normal(group, "H", lattice.members(middle), group.elements())}.",
-      why_not_normal(lattice, "K", witness),
-    ]
+    :not_transitive(witness, middle) => why_not_transitive(lattice, witness, middle)
     :missing_order(divisor) => [
       "Take {divisor}, which divides {group.order()}.",
       "The list has every subgroup of G. Their orders are {orders_text(lattice)}, and never {divisor}.",
@@ -98,6 +93,29 @@ fn orders_text(lattice: Lattice) -> Text {
   Set.of(lattice.ids().map(id => lattice.order_of(id))).map(order => "{order}").join(", ")
 }
 
+fn why_not_transitive(lattice: Lattice, witness: Witness, middle: SubgroupId) -> List<Text> {
+  proved require is_genuine(lattice, :not_transitive(witness, middle))
+
+  group = lattice.group
+  (inner, outer, all) =
+    (lattice.members(witness.subgroup), lattice.members(middle), group.elements())
+  spec subsets = lattice.subgroups
+  proof cosets.normal_means_cosets_agree(
+    group,
+    subsets[witness.subgroup],
+    subsets[middle],
+    inner,
+    outer,
+  )
+  proof cosets.normal_means_cosets_agree(group, subsets[middle], all.map(_ => true), outer, all)
+  [
+    "Take K = {described(lattice, witness.subgroup)} and H = {described(lattice, middle)}.",
+    "K is normal in H: {why_normal(group, "K", inner, outer)}.",
+    "H is normal in G: {why_normal(group, "H", outer, all)}.",
+    why_not_normal(lattice, "K", witness),
+  ]
+}
+
 fn why_not_normal(lattice: Lattice, letter: Str, witness: Witness) -> Text {
   proved require lattice.group.has(witness.x)
 
@@ -111,6 +129,7 @@ fn why_not_normal(lattice: Lattice, letter: Str, witness: Witness) -> Text {
 // The subgroup itself is always both a left coset and a right one, so only the others are shown.
 fn why_normal(group: Group, letter: Str, inner: [Element], outer: [Element]) -> Text {
   proved require are_nested(group, inner, outer)
+  proved require every x in outer { cosets_agree(group, x, inner) }
 
   others = representatives(group, inner, outer)[1..].map(x => {
     coset = set_text(group, left_coset(group, x, inner))

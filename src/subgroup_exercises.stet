@@ -1,7 +1,7 @@
 // Exercises on generated subgroups, cosets and centralizers.
 import random
 import ./conjugacy
-import ./cosets { left_coset, representatives, right_coset }
+import ./cosets { first_mismatch, left_coset, representatives, right_coset }
 import ./exercises { Exercise, pick }
 import ./group { Element, Group, identity }
 import ./lattice { Lattice, SubgroupId }
@@ -75,8 +75,7 @@ fn cosets_of(lattice: Lattice, id: SubgroupId) -> Exercise {
     answer.push("{name(group, x)} · H = {set_text(group, left_coset(group, x, members))}")
   }
 
-  odd_one = starts.first_where(x => left_coset(group, x, members) != right_coset(group, members, x))
-  if odd_one is some(x) {
+  if first_mismatch(group, members, group.elements()) is some(x) {
     answer.push(
       "But H · {name(group, x)} = {set_text(group, right_coset(group, members, x))}, "
         + "which differs from {name(group, x)} · H. So H is not normal."

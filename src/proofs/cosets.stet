@@ -138,3 +138,49 @@ proof fn distinct_join(a: [Element], b: [Element]) {
   require a.all_distinct(x => x) and b.all_distinct(x => x) and every x in b { not a.has(x) }
   claim (a + b).all_distinct(x => x)
 }
+
+proof fn equal_if_same_members(a: [Element], b: [Element]) {
+  require is_increasing(a) and is_increasing(b)
+  claim (a == b) == every x: Element { a.has(x) == b.has(x) }
+
+  if every x: Element { a.has(x) == b.has(x) } { same_members_sorted(a, b, (x, y) => x < y) }
+}
+
+// xH and Hx have the same size, so if one is inside the other, they're equal.
+proof fn inside_means_equal(group: Group, x: Element, members: [Element]) {
+  require group.has(x) and lists_subgroup(group, members)
+  require every h in members { is_right_multiple(group, members, x, group.products[x][h]) }
+  claim cosets_agree(group, x, members)
+
+  spec left = left_coset(group, x, members)
+  spec right = right_coset(group, members, x)
+  prove every y in left { is_left_multiple(group, x, members, y) and right.has(y) }
+  pigeonhole(left, y => y, right)
+  prove every y in right { left.has(y) }
+  prove every y: Element { left.has(y) == right.has(y) }
+}
+
+// If xH = Hx, the same goes for every y in that coset.
+proof fn agreement_spreads(group: Group, x: Element, members: [Element], y: Element) {
+  require lists_subgroup(group, members) and is_left_multiple(group, x, members, y)
+  require cosets_agree(group, x, members)
+  claim cosets_agree(group, y, members)
+
+  same_coset(group, x, members, y)
+  prove is_right_multiple(group, members, x, y)
+  if members.first_where(h => group.times(h, x) == y) is some(h) {
+    spec undo = group.inverse(h)
+    subgroups.has_inverses(group, members, h)
+    laws.undoes(group, undo, h, x)
+    prove every k in members { is_right_multiple(group, members, y, group.times(k, x)) } by {
+      laws.associative(group, k, undo, y)
+    }
+
+    prove every k in members { is_right_multiple(group, members, y, group.products[y][k]) } by {
+      prove is_left_multiple(group, y, members, group.products[y][k])
+      prove is_right_multiple(group, members, x, group.products[y][k])
+    }
+
+    inside_means_equal(group, y, members)
+  }
+}
