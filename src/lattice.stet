@@ -93,6 +93,9 @@ pub fn Lattice.members(self, id: SubgroupId) -> List<Element> {
 
 // The members may be in any order, and have to form a subgroup.
 pub fn Lattice.id_of(self, members: [Element]) -> SubgroupId {
+  claim 0 <= result < @subgroups.size
+  claim every x, is_member in @subgroups[result] { is_member == members.has(x) }
+
   subset = @group.elements().map(x => members.has(x))
   @subgroups.find(subset) else panic("every subgroup is listed")
 }

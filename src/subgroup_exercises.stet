@@ -94,9 +94,8 @@ fn cosets_of(lattice: Lattice, id: SubgroupId) -> Exercise {
 
 fn centralizer(lattice: Lattice, x: Element) -> Exercise {
   group = lattice.group
-  commuting = conjugacy.centralizer(group, x)
-  starts = representatives(group, commuting, group.elements())
-  conjugates = starts.map(y => group.times(group.times(y, x), group.inverse(y)))
+  class = conjugacy.class_of(group, x)
+  (commuting, starts, conjugates) = (class.centralizer, class.conjugators, class.members)
   Exercise {
     question: "Find the centralizer and the conjugacy class of x = {name(group, x)}.",
     answer: [
