@@ -2,7 +2,7 @@
 import ./group { Element, Group }
 import ./names { lowered }
 import ./subgroups {
-  Subset, are_all_subgroups, are_members, is_subgroup, is_subset, lists_subgroup,
+  Subset, are_all_subgroups, are_members, forms_subgroup, is_subgroup, is_subset, lists_subgroup,
 }
 
 // A subgroup's position in the lattice's list.
@@ -91,12 +91,14 @@ pub fn Lattice.members(self, id: SubgroupId) -> List<Element> {
   subgroups.members(@subgroups[id])
 }
 
-// The members may be in any order, and have to form a subgroup.
 pub fn Lattice.id_of(self, members: [Element]) -> SubgroupId {
+  proved require forms_subgroup(@group, members)
+  claim never panics
   claim 0 <= result < @subgroups.size
   claim every x, is_member in @subgroups[result] { is_member == members.has(x) }
 
   subset = @group.elements().map(x => members.has(x))
+  prove is_subgroup(@group, subset)
   @subgroups.find(subset) else panic("every subgroup is listed")
 }
 

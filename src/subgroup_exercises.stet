@@ -3,6 +3,7 @@ import random
 import ./conjugacy
 import ./cosets { first_mismatch, left_coset, representatives, right_coset }
 import ./exercises { Exercise, pick }
+import ./generation { rounds }
 import ./group { Element, Group, identity }
 import ./lattice { Lattice, SubgroupId }
 import ./names { list_text, name, set_text }
@@ -32,18 +33,6 @@ pub fn choose(lattice: Lattice, edit rng: random.Rng) -> List<Exercise> {
   chosen
 }
 
-// Starts from e, and lists what's new in each round of multiplying by x and y.
-fn rounds(group: Group, x: Element, y: Element) -> List<List<Element>> {
-  var rounds = List<List<Element>>(), latest: List<Element> = [identity], seen = Set.of([identity])
-  loop {
-    products = latest.flat_map(z => [group.times(z, x), group.times(z, y)])
-    latest = Set.of(products).difference(seen).keys()
-    if latest.is_empty() { return rounds }
-    seen.extend(latest)
-    rounds.push(latest)
-  }
-}
-
 // Whether x and y generate less than the whole group.
 fn generates_less(group: Group, x: Element, y: Element) -> Bool {
   1 + rounds(group, x, y).sum(round => round.size) < group.order()
@@ -53,7 +42,7 @@ fn generated_subgroup(lattice: Lattice, x: Element, y: Element) -> Exercise {
   group = lattice.group
   both = "{name(group, x)} and {name(group, y)}"
   found = rounds(group, x, y)
-  id = lattice.id_of(found.flat_map(round => round) + [identity])
+  id = lattice.id_of([identity] + found.flat_map(round => round))
   Exercise {
     question: "Which subgroup do {both} generate?",
     answer: [

@@ -39,12 +39,15 @@ pub spec fn are_members(subset: [Bool], list: [Element]) -> Bool {
     })
 }
 
-// Whether the list has the members of a subgroup, in increasing order.
-pub spec fn lists_subgroup(group: Group, list: [Element]) -> Bool {
-  is_increasing(list)
-    and list.has(identity)
+// Whether the list has the members of a subgroup, in any order.
+pub spec fn forms_subgroup(group: Group, list: [Element]) -> Bool {
+  list.has(identity)
     and (every x in list { group.has(x) })
     and (every x in list, y in list { list.has(group.products[x][y]) })
+}
+
+pub spec fn lists_subgroup(group: Group, list: [Element]) -> Bool {
+  is_increasing(list) and forms_subgroup(group, list)
 }
 
 pub fn members(subset: [Bool]) -> List<Element> {
@@ -71,6 +74,11 @@ proof fn has_powers(group: Group, list: [Element], x: Element, exponent: Int) {
   claim list.has(group.power(x, exponent))
 
   if exponent > 0 { has_powers(group, list, x, exponent - 1) }
+}
+
+pub proof fn distinct_join(a: [Element], b: [Element]) {
+  require a.all_distinct(x => x) and b.all_distinct(x => x) and every x in b { not a.has(x) }
+  claim (a + b).all_distinct(x => x)
 }
 
 // Returns the smallest subgroup that contains the seed.

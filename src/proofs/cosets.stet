@@ -130,13 +130,8 @@ proof fn cosets_are_apart(
 
     prove every y in coset { is_left_multiple(group, x, inner, y) and outer.has(y) }
     prove every y in coset { not earlier.has(y) }
-    distinct_join(earlier, coset)
+    subgroups.distinct_join(earlier, coset)
   }
-}
-
-proof fn distinct_join(a: [Element], b: [Element]) {
-  require a.all_distinct(x => x) and b.all_distinct(x => x) and every x in b { not a.has(x) }
-  claim (a + b).all_distinct(x => x)
 }
 
 proof fn equal_if_same_members(a: [Element], b: [Element]) {
