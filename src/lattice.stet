@@ -25,7 +25,7 @@ spec fn is_proper_subset(inner: [Bool], outer: [Bool]) -> Bool {
 }
 
 // Whether `outer` contains `inner`, with no subgroup of the group between them.
-spec fn is_maximal(group: Group, inner: [Bool], outer: [Bool]) -> Bool {
+pub spec fn is_maximal(group: Group, inner: [Bool], outer: [Bool]) -> Bool {
   is_proper_subset(inner, outer) and every middle: Subset {
     not (is_subgroup(group, middle)
       and is_proper_subset(inner, middle)
@@ -33,9 +33,10 @@ spec fn is_maximal(group: Group, inner: [Bool], outer: [Bool]) -> Bool {
   }
 }
 
-// Whether `ids` are the maximal subgroups of `outer`: all of them, and no others.
+// Whether `ids` are the maximal subgroups of `outer`: all of them, each once, and no others.
 spec fn are_maximal(group: Group, all: [Subset], outer: [Bool], ids: [Int]) -> Bool {
-  (every id in ids { 0 <= id < all.size })
+  ids.all_distinct(id => id)
+    and (every id in ids { 0 <= id < all.size })
     and every id in 0..all.size { ids.has(id) == is_maximal(group, all[id], outer) }
 }
 

@@ -4,7 +4,7 @@
 // A line only slants in the gap between two layers. If it has to cross a layer, it gets a slot of
 // its own there, so that it never runs behind a box and seems to join that subgroup too.
 import random
-import ./lattice { Lattice, SubgroupId }
+import ./lattice { Lattice, SubgroupId, is_maximal }
 
 pub const box_width = 32
 pub const box_height = 34
@@ -30,16 +30,37 @@ data Slot { layer: Int, width: Int, below: List<Int> = [], above: List<Int> = []
 // The slots that a line visits, from the bottom up.
 type Route = List<Int>
 
+// The subgroups that a route joins. Every route has both, so -1 never appears.
+spec fn ends(route: [Int]) -> (Int, Int) { (route.first() else -1, route.last() else -1) }
+
+// Whether the points start on top of the lower box, and end under the upper one.
+spec fn runs_between(points: [Point], centers: [Point], lower: Int, upper: Int) -> Bool {
+  0 <= lower < centers.size
+    and 0 <= upper < centers.size
+    and points.first() is some(start)
+    and points.last() is some(end)
+    and (start.x, start.y) == (centers[lower].x, centers[lower].y - box_height / 2)
+    and (end.x, end.y) == (centers[upper].x, centers[upper].y + box_height / 2)
+}
+
 pub fn arrange(lattice: Lattice) -> Layout {
+  claim result.centers.size == lattice.subgroups.size
+  claim every line in result.lines {
+    runs_between(line.points, result.centers, line.inner, line.outer)
+  }
+
+  // Two subgroups have a line, and only one, just when one contains the other with none between.
+  claim result.lines.all_distinct(line => (line.inner, line.outer))
+  claim every inner, lower in lattice.subgroups, outer, upper in lattice.subgroups {
+    result.lines.any(line => line.inner == inner and line.outer == outer)
+      == is_maximal(lattice.group, lower, upper)
+  }
+
   var slots = lattice.ids().map(id => {
     Slot { layer: prime_factor_count(lattice.order_of(id)), width: box_slot_width }
   })
 
-  var routes = List<Route>()
-  for outer, maximal in lattice.maximal {
-    for inner in maximal { routes.push(add_route(edit slots, inner, outer)) }
-  }
-
+  routes = add_routes(edit slots, lattice)
   layer_count = prime_factor_count(lattice.group.order()) + 1
   layers = untangled(slots, layer_count)
   width = layers.map(layer => natural_width(slots, layer)).max() else panic("there are no layers")
@@ -51,11 +72,18 @@ pub fn arrange(lattice: Lattice) -> Layout {
   }
 
   straighten(slots, layers, lattice.subgroups.size, edit centers)
+  lines = routes.map(route => trace_line(route, centers))
+  prove every i, line in lines { (line.inner, line.outer) == ends(routes[i]) }
+  prove every inner: Int, outer: Int {
+    lines.any(line => line.inner == inner and line.outer == outer)
+      == routes.any(route => ends(route) == (inner, outer))
+  }
+
   Layout {
     width: width + 2 * margin,
     height: y + box_height / 2 + margin,
     centers: centers[..lattice.subgroups.size],
-    lines: routes.map(route => trace_line(route, centers)),
+    lines,
   }
 }
 
@@ -72,7 +100,54 @@ fn prime_factor_count(order: Int) -> Int {
   count
 }
 
+// Whether the routes run between just those pairs that are recorded before `maximal[outer][count]`.
+spec fn are_routed(routes: [Route], maximal: [List<Int>], outer: Int, count: Int) -> Bool {
+  routes.all_distinct(route => ends(route))
+    and (every route in routes {
+      route.size >= 2 and is_recorded(maximal, outer, count, ends(route))
+    })
+    and (every above, inside in maximal, i, inner in inside {
+      if above < outer or (above == outer and i < count) {
+        any route in routes { ends(route) == (inner, above) }
+      }
+    })
+}
+
+spec fn is_recorded(maximal: [List<Int>], outer: Int, count: Int, pair: (Int, Int)) -> Bool {
+  0 <= pair.1 < maximal.size and any i, inner in maximal[pair.1] {
+    inner == pair.0 and (pair.1 < outer or (pair.1 == outer and i < count))
+  }
+}
+
+fn add_routes(edit slots: List<Slot>, lattice: Lattice) -> List<Route> {
+  claim result.all_distinct(route => ends(route))
+  claim every route in result {
+    route.size >= 2
+      and 0 <= ends(route).0 < lattice.subgroups.size
+      and 0 <= ends(route).1 < lattice.subgroups.size
+  }
+
+  claim every inner, lower in lattice.subgroups, outer, upper in lattice.subgroups {
+    result.any(route => ends(route) == (inner, outer)) == is_maximal(lattice.group, lower, upper)
+  }
+
+  var routes = List<Route>()
+  for outer, maximal in lattice.maximal {
+    invariant are_routed(routes, lattice.maximal, outer, 0)
+
+    for i, inner in maximal {
+      invariant are_routed(routes, lattice.maximal, outer, i)
+
+      routes.push(add_route(edit slots, inner, outer))
+    }
+  }
+
+  routes
+}
+
 fn add_route(edit slots: List<Slot>, inner: SubgroupId, outer: SubgroupId) -> Route {
+  claim result.size >= 2 and ends(result) == (inner, outer)
+
   var route: Route = [inner]
   for layer in slots[inner].layer + 1..slots[outer].layer {
     route.push(slots.size)
@@ -193,8 +268,15 @@ fn straighten(slots: [Slot], layers: [List<Int>], box_count: Int, edit centers: 
 }
 
 fn trace_line(route: Route, centers: [Point]) -> Line {
+  require route.size >= 2
+  claim (result.inner, result.outer) == ends(route)
+  claim runs_between(result.points, centers, result.inner, result.outer)
+
   var points = List<Point>()
   for i in 1..route.size {
+    invariant points.size == 2 * (i - 1)
+    invariant i == 1 or runs_between(points, centers, route[0], route[i - 1])
+
     (lower, upper) = (centers[route[i - 1]], centers[route[i]])
     points.push(Point { x: lower.x, y: lower.y - box_height / 2 })
     points.push(Point { x: upper.x, y: upper.y + box_height / 2 })
