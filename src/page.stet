@@ -81,6 +81,10 @@ const dense_width = 110
 
 // Splits the columns into equal parts that each fit across the page, beside the rows' names.
 fn column_parts(labels: [Text], page_width: Int) -> List<List<Element>> {
+  // Together the parts have every column once, in order.
+  claim result.flat_map(part => part) == range_list(0, labels.size)
+  claim every part in result { part.size > 0 }
+
   longest = labels.map(label => label.char_count()).max() else panic("a group isn't empty")
   column_width = max(longest, 3) + 2
   most_columns = max(page_width / column_width - 1, 1)
