@@ -91,21 +91,83 @@ fn parse_point(word: Str) -> Int {
 }
 
 fn refuse_repeats(points: [Int]) {
+  claim succeeds == points.all_distinct(point => point)
+
   var seen = Set<Int>()
-  for point in points {
+  for done, point in points {
+    invariant every earlier: Int { seen.has(earlier) == points[..done].has(earlier) }
+    invariant points[..done].all_distinct(earlier => earlier)
+
     if seen.has(point) { fail Mistake.repeated(point) }
     seen.add(point)
   }
 }
 
+// Whether the permutation sends each of the cycle's points to the next, and the last to the first.
+spec fn follows(permutation: Permutation, cycle: [Int]) -> Bool {
+  every i, point in cycle {
+    permutation.at(point) == cycle[if i + 1 < cycle.size { i + 1 } else { 0 }]
+  }
+}
+
 fn from_cycles(cycles: [List<Int>]) -> Permutation {
+  spec points = cycles.flat_map(cycle => cycle)
+  claim succeeds == points.all_distinct(point => point)
+  claim if succeeds {
+    every cycle in cycles { follows(result, cycle) }
+  }
+
+  claim if succeeds {
+    every point: Int { points.has(point) or result.at(point) == point }
+  }
+
   refuse_repeats(cycles.flat_map(cycle => cycle))
   var built = identity()
-  for cycle in cycles {
-    for i in 1..cycle.size { built.swap_images(cycle[i - 1], cycle[i]) }
+  for done, cycle in cycles {
+    invariant every earlier in cycles[..done] { follows(built, earlier) }
+    invariant every point: Int {
+      cycles[..done].flat_map(each => each).has(point) or built.at(point) == point
+    }
+
+    proof is_apart(cycles, done)
+    add_cycle(edit built, cycle)
   }
 
   built
+}
+
+// If no point is repeated anywhere, a cycle has none twice, and shares none with those before it.
+proof fn is_apart(cycles: [List<Int>], at: Int) {
+  require 0 <= at < cycles.size and cycles.flat_map(cycle => cycle).all_distinct(point => point)
+
+  spec earlier = cycles[..at].flat_map(cycle => cycle)
+  claim every i in 0..at, point in cycles[i] { not cycles[at].has(point) }
+  claim cycles[at].all_distinct(point => point)
+    and every point in cycles[at] { not earlier.has(point) }
+
+  prove every i in 0..at, point in cycles[i] { earlier.has(point) }
+  spec later = cycles[at + 1..].flat_map(cycle => cycle)
+  prove cycles == cycles[..at + 1] + cycles[at + 1..]
+  flat_map_join(cycles[..at + 1], cycles[at + 1..], cycle => cycle)
+  spec all = cycles.flat_map(cycle => cycle)
+  prove all == earlier + cycles[at] + later
+  prove every i, point in cycles[at] { all[earlier.size + i] == point }
+  prove every i, point in earlier { all[i] == point }
+}
+
+fn add_cycle(edit built: Permutation, cycle: [Int]) {
+  proved require cycle.all_distinct(point => point)
+    and every point in cycle { built.at(point) == point }
+  claim follows(built, cycle)
+  claim every point: Int { cycle.has(point) or built.at(point) == (old built).at(point) }
+
+  for i in 1..cycle.size {
+    invariant cycle.size == 0 or follows(built, cycle[..i])
+    invariant every j in i..cycle.size { built.at(cycle[j]) == cycle[j] }
+    invariant every point: Int { cycle.has(point) or built.at(point) == (old built).at(point) }
+
+    built.swap_images(cycle[i - 1], cycle[i])
+  }
 }
 
 // Follows each point until it comes back to itself.
