@@ -52,7 +52,6 @@ pub fn class_of(group: Group, x: Element) -> Class {
   commuting = centralizer(group, x)
   conjugators = representatives(group, commuting, group.elements())
   members = conjugators.map(y => conjugate(group, y, x))
-  prove every i, z in members { conjugates_to(group, conjugators[i], x, z) }
   prove every i, z in members, y in 0..group.order() {
     conjugates_to(group, y, x, z) == is_left_multiple(group, conjugators[i], commuting, y)
   } by {

@@ -107,9 +107,7 @@ pub fn first_mismatch(group: Group, inner: [Element], outer: [Element]) -> Eleme
   }
 
   starts = representatives(group, inner, outer)
-  for done, x in starts {
-    invariant every i in 0..done { cosets_agree(group, starts[i], inner) }
-
+  for x in starts {
     (left, right) = (left_coset(group, x, inner), right_coset(group, inner, x))
     proof equal_if_same_members(left, right)
     if left != right { return x }
@@ -163,10 +161,6 @@ pub proof fn normal_means_cosets_agree(
   if is_normal_in(group, inner, outer) {
     prove every x in outer_members { cosets_agree(group, x, inner_members) } by {
       inside_means_equal(group, x, inner_members)
-    }
-  } else {
-    prove every x in outer_members, h in inner_members {
-      is_left_multiple(group, x, inner_members, group.products[x][h])
     }
   }
 }

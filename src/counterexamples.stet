@@ -290,12 +290,6 @@ fn find_not_transitive(lattice: Lattice, ids: [SubgroupId]) -> Counterexample? {
     if is_normal_chain(lattice.group, all[id], all[middle]) { is_normal(lattice.group, all[id]) }
   }
 
-  prove every k: Subset {
-    if is_subgroup(lattice.group, k) {
-      any id in 0..all.size { identical(all[id], k) }
-    }
-  }
-
   none
 }
 

@@ -58,7 +58,7 @@ pub fn rounds(group: Group, x: Element, y: Element) -> List<List<Element>> {
     seen.extend(latest)
     rounds.push(latest)
     prove listed(rounds) == before + latest
-    proof subgroups.distinct_join(before, latest)
+    proof distinct_join(before, latest)
     proof pigeonhole_in_range(listed(rounds), z => z, 0, group.order())
   }
 }
@@ -90,6 +90,11 @@ fn next_round(
   Set.of(products).difference(seen).keys()
 }
 
+proof fn distinct_join(a: [Element], b: [Element]) {
+  require a.all_distinct(x => x) and b.all_distinct(x => x) and every x in b { not a.has(x) }
+  claim (a + b).all_distinct(x => x)
+}
+
 // The elements that the list absorbs form a subgroup. It has x and y, so it has all of the list.
 proof fn is_complete(group: Group, x: Element, y: Element, list: [Element]) {
   require list.has(identity) and absorbs(group, list, x) and absorbs(group, list, y)
@@ -109,6 +114,7 @@ proof fn is_complete(group: Group, x: Element, y: Element, list: [Element]) {
     }
   }
 
+  // This is the heart of it: `is_generated` now puts each of the list in that subgroup.
   prove is_subgroup(group, absorbed)
   prove every z in list { absorbed[z] }
   laws.identity_changes_nothing(group, x)

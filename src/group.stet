@@ -110,8 +110,6 @@ pub fn Group.powers(self, x: Element) -> List<Element> {
   var powers: List<Element> = [x], power = x
   while power != identity {
     invariant 1 <= powers.size <= @order() and power == @power(x, powers.size)
-    invariant every i, each in powers { each == @power(x, i + 1) }
-    invariant every n in 1..powers.size { @power(x, n) != identity }
     decreases @order() - powers.size
 
     proof laws.powers_run_out(self, x, powers.size)

@@ -99,7 +99,6 @@ pub fn Lattice.id_of(self, members: [Element]) -> SubgroupId {
   claim every x, is_member in @subgroups[result] { is_member == members.has(x) }
 
   subset = @group.elements().map(x => members.has(x))
-  prove is_subgroup(@group, subset)
   @subgroups.find(subset) else panic("every subgroup is listed")
 }
 

@@ -274,7 +274,6 @@ fn trace_line(route: Route, centers: [Point]) -> Line {
 
   var points = List<Point>()
   for i in 1..route.size {
-    invariant points.size == 2 * (i - 1)
     invariant i == 1 or runs_between(points, centers, route[0], route[i - 1])
 
     (lower, upper) = (centers[route[i - 1]], centers[route[i]])

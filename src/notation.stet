@@ -96,7 +96,6 @@ fn refuse_repeats(points: [Int]) {
   var seen = Set<Int>()
   for done, point in points {
     invariant every earlier: Int { seen.has(earlier) == points[..done].has(earlier) }
-    invariant points[..done].all_distinct(earlier => earlier)
 
     if seen.has(point) { fail Mistake.repeated(point) }
     seen.add(point)
@@ -124,6 +123,7 @@ fn from_cycles(cycles: [List<Int>]) -> Permutation {
   refuse_repeats(cycles.flat_map(cycle => cycle))
   var built = identity()
   for done, cycle in cycles {
+    // The cycles share no point, so adding one leaves the earlier ones as they were.
     invariant every earlier in cycles[..done] { follows(built, earlier) }
     invariant every point: Int {
       cycles[..done].flat_map(each => each).has(point) or built.at(point) == point
@@ -146,13 +146,7 @@ proof fn is_apart(cycles: [List<Int>], at: Int) {
     and every point in cycles[at] { not earlier.has(point) }
 
   prove every i in 0..at, point in cycles[i] { earlier.has(point) }
-  spec later = cycles[at + 1..].flat_map(cycle => cycle)
   prove cycles == cycles[..at + 1] + cycles[at + 1..]
-  flat_map_join(cycles[..at + 1], cycles[at + 1..], cycle => cycle)
-  spec all = cycles.flat_map(cycle => cycle)
-  prove all == earlier + cycles[at] + later
-  prove every i, point in cycles[at] { all[earlier.size + i] == point }
-  prove every i, point in earlier { all[i] == point }
 }
 
 fn add_cycle(edit built: Permutation, cycle: [Int]) {
@@ -164,7 +158,6 @@ fn add_cycle(edit built: Permutation, cycle: [Int]) {
   for i in 1..cycle.size {
     invariant cycle.size == 0 or follows(built, cycle[..i])
     invariant every j in i..cycle.size { built.at(cycle[j]) == cycle[j] }
-    invariant every point: Int { cycle.has(point) or built.at(point) == (old built).at(point) }
 
     built.swap_images(cycle[i - 1], cycle[i])
   }

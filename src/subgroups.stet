@@ -76,11 +76,6 @@ proof fn has_powers(group: Group, list: [Element], x: Element, exponent: Int) {
   if exponent > 0 { has_powers(group, list, x, exponent - 1) }
 }
 
-pub proof fn distinct_join(a: [Element], b: [Element]) {
-  require a.all_distinct(x => x) and b.all_distinct(x => x) and every x in b { not a.has(x) }
-  claim (a + b).all_distinct(x => x)
-}
-
 // Returns the smallest subgroup that contains the seed.
 pub fn closure(group: Group, seed: [Bool]) -> Subset {
   require seed.size == group.order()

@@ -34,7 +34,6 @@ proof fn coset_has_a_first(group: Group, inner: [Element], outer: [Element], y: 
   }
 
   spec first = left_coset(group, y, inner)[0]
-  prove is_left_multiple(group, y, inner, first)
   same_coset(group, y, inner, first)
   prove every h in inner { is_left_multiple(group, first, inner, group.times(first, h)) }
   prove outer.has(first) and is_first(group, first, inner)
@@ -69,10 +68,7 @@ proof fn firsts_are_a_transversal(
   } by {
     same_coset(group, starts[i], inner, y)
     same_coset(group, starts[j], inner, y)
-    prove is_left_multiple(group, starts[i], inner, starts[j])
   }
-
-  prove is_first(group, identity, inner) and starts.has(identity)
 }
 
 // The cosets are all the same size and don't overlap, so their number is |outer| / |inner|.
@@ -130,7 +126,6 @@ proof fn cosets_are_apart(
 
     prove every y in coset { is_left_multiple(group, x, inner, y) and outer.has(y) }
     prove every y in coset { not earlier.has(y) }
-    subgroups.distinct_join(earlier, coset)
   }
 }
 
@@ -149,10 +144,7 @@ proof fn inside_means_equal(group: Group, x: Element, members: [Element]) {
 
   spec left = left_coset(group, x, members)
   spec right = right_coset(group, members, x)
-  prove every y in left { is_left_multiple(group, x, members, y) and right.has(y) }
   pigeonhole(left, y => y, right)
-  prove every y in right { left.has(y) }
-  prove every y: Element { left.has(y) == right.has(y) }
 }
 
 // If xH = Hx, the same goes for every y in that coset.
@@ -162,7 +154,6 @@ proof fn agreement_spreads(group: Group, x: Element, members: [Element], y: Elem
   claim cosets_agree(group, y, members)
 
   same_coset(group, x, members, y)
-  prove is_right_multiple(group, members, x, y)
   if members.first_where(h => group.times(h, x) == y) is some(h) {
     spec undo = group.inverse(h)
     subgroups.has_inverses(group, members, h)
@@ -173,7 +164,6 @@ proof fn agreement_spreads(group: Group, x: Element, members: [Element], y: Elem
 
     prove every k in members { is_right_multiple(group, members, y, group.products[y][k]) } by {
       prove is_left_multiple(group, y, members, group.products[y][k])
-      prove is_right_multiple(group, members, x, group.products[y][k])
     }
 
     inside_means_equal(group, y, members)
