@@ -27,11 +27,11 @@
   powers, as in a²b and (ab)³.
 - Points are numbered from 1, and needn't be consecutive. Cycles that share a point are refused, and
   aren't multiplied.
-- If no cycle of a permutation has a space or a comma, each digit is a point, so (12) swaps 1 and 2. A
-  mixture such as (3 4)(12) is refused, since 12 could be one point.
+- If no cycle of a permutation has a space or a comma between two digits, each digit is a point, so (12)
+  swaps 1 and 2, and so does (12,). A mixture such as (3 4)(12) is refused, since 12 could be one point.
 - The empty set isn't a subgroup. Subgroups are numbered from the smallest up.
 - A subgroup's layer is the number of prime factors in its order, and its color shows the order.
 - A table that's too wide for the page is split into parts, each with all the rows.
 - An exercise that would be pointless in the group is left out, so the trivial group has none. A statement
-  that's true of the group isn't mentioned.
+  that's true of the group isn't mentioned, and each one that's false gets an exercise.
 - The seed is 1 unless it's given, and it's printed beside the exercises. It changes nothing above them.

@@ -29,22 +29,52 @@ hundred subgroups that's too small to read, but the list of subgroups gives ever
 
 ## What's proved
 
-These hold of what the program works out, whenever it gets as far as a handout.
+These hold of what the program works out. The proofs start once the arguments have been read as cycles
+of numbers, and they stop before anything is written as text.
 
-- Each entry of the table is the true product, and each row and column has each element exactly once.
-- The elements are all the products of the permutations, each once, and there are at most sixty.
+**The group**
+- A permutation does just what its cycles say, and cycles that repeat a point are refused.
+- Expanding the permutations always ends, and it refuses them only if they make more than sixty elements.
+- Otherwise the elements are all the products of the permutations, each once, and there are at most sixty.
 - The product that names an element multiplies out to it, and no shorter one does.
+- Each entry of the table is the true product, and each row and column has each element exactly once.
+- The parts of a split table hold every column once, in order.
+
+**The subgroups**
 - Every subgroup is found, once, and nothing else is.
-- One subgroup is recorded as directly inside another exactly when no subgroup lies between them.
-- Each counterexample behind an exercise is a genuine one in this group.
+- A line is laid out between two subgroups exactly when one contains the other with none between. There's
+  only one such line, and it runs from the top of the inner one's box to the bottom of the outer one's.
+
+**The exercises**
+- For each of the seven statements, a counterexample is asked for exactly when the statement is false of
+  this group, and the one behind the answer is genuine.
+- Inverses, powers and orders are right. The x that's found for an equation solves it, and nothing else does.
+- The rounds of multiplying by two elements list the smallest subgroup that has both, with no repeats.
+- A left or right coset has just its own members, each once. The representatives give every left coset
+  once, and their number is the quotient of the two orders.
+- The test of whether a subgroup is normal is right, though it only tries the representatives. Where the
+  answer on normal subgroups of normal subgroups shows a left coset as equal to a right one, it is.
+- A centralizer has just the elements that commute with x. A conjugacy class has every conjugate once, and
+  its size is the group's order over the centralizer's.
+
+It isn't proved that the program never crashes. Indexes, and a few facts about the layout, such as that a
+line visits every layer on its way, are checked as it runs. If one of those checks failed, it would stop
+and write no handout.
 
 ## What's only tested
 
-- Reading the permutations, and that only groups of more than sixty elements are refused.
-- Putting all of that on the page: writing the names, printing the table, and drawing one line for each
-  pair that's recorded, clear of every other box.
-- The wording of the exercises and their statements, the worked answers, and that no counterexample is
-  overlooked.
+- Reading the text of a permutation, turning a rearranged list into cycles, and the exit codes.
+- That a name is the first in the alphabet among the shortest, and that subgroups are numbered from the
+  smallest up.
+- The rest of the layout: each box's layer and color, that boxes don't overlap, and that a line climbs
+  clear of every other box.
+- Putting all of that on the page: writing names and cycles, printing each part of the table, and drawing
+  the lines and boxes where they were laid out.
+- The words of the exercises and answers: that each statement's words mean what was proved of it, that each
+  sentence quotes the right values, and which round an element is listed in.
+- Which calculations are set, and what `--seed` and `--no-answers` change.
 
-test/proofread.py reads the finished pages for about two hundred sets of permutations, and checks them
-against arithmetic of its own. Nothing tests how a browser lays out or prints the page.
+test/proofread.py runs the built program on about 450 sets of permutations, written in several
+notations, and checks the finished pages against arithmetic of its own. They include about two hundred
+different groups, with every order from 1 to 60, and groups of every order from 61 to 70, which have to be
+refused. Nothing tests how a browser lays out or prints the page.

@@ -13,6 +13,7 @@ test "a list says where 1, 2, 3 and so on go" {
 
 expect parse("(1 2 3)").image(1) == 2 and parse("(1 2 3)").image(3) == 1
 expect tidied(each("()", "(1)", "1 2 3", "[]")) == "()"
+expect tidied(each("(12)", "(12,)", "( 12 )")) == "(1 2)"
 expect tidied("(10 9223372036854775807)") == "(10 9223372036854775807)"
 
 expect parse(" ") fails Mistake.blank
