@@ -52,3 +52,10 @@ test "no lines cross in the diagram of the square's symmetries" {
     expect not lines.any(b => a[0].y == b[0].y and a[0].x < b[0].x and a[1].x > b[1].x)
   }
 }
+
+// The sheet has room for 267 mm by 140 mm. A taller shape would be shrunk until its height fitted.
+test "the diagram of the cube's symmetries can use the whole width of its sideways sheet" {
+  layout = arrange(Lattice(group.generate(samples.parse_all("(1 2 3 4); (1 2); (5 6)"))))
+  expect layout.centers.size == 98
+  expect layout.height * 267 <= layout.width * 140
+}
