@@ -15,6 +15,8 @@ import subprocess
 RAISED = str.maketrans("⁰¹²³⁴⁵⁶⁷⁸⁹", "0123456789")
 LOWERED = str.maketrans("0123456789", "₀₁₂₃₄₅₆₇₈₉")
 E = frozenset()
+MM_PER_PIXEL, POINTS_PER_PIXEL = 25.4 / 96, 72 / 96
+SMALLEST_NAMES = [(60, 8), (80, 7), (100, 5)]  # With up to this many subgroups, names print this large.
 
 
 def from_cycles(text):
@@ -136,6 +138,7 @@ class Page:
         self.check_subgroups()
         self.check_diagram()
         self.check_layers()
+        self.check_printed_size()
         self.check_exercises()
 
     def set_of(self, names):
@@ -224,6 +227,19 @@ class Page:
         heights = sorted({y for _, y in layers}, reverse=True)
         assert sorted(layers) == list(enumerate(heights))
         assert len(colors) == len({order for order, _ in colors}) == len({fill for _, fill in colors})
+
+    def check_printed_size(self):
+        """Works out from the page's styles how far the diagram is shrunk on A4. Only its width may force that."""
+        width, height = (int(pixels) * MM_PER_PIXEL for pixels in re.search(r'viewBox="0 0 (\d+) (\d+)"', self.text).groups())
+        margins = 2 * int(re.search(r"@page \{ size: A4; margin: (\d+)mm", self.text)[1])
+        if 'class="diagram wide"' in self.text:
+            across, down = 297 - margins, int(re.search(r"\.wide svg \{ max-height: (\d+)mm", self.text)[1])
+        else:
+            across, down = 210 - margins, 297 - margins
+        scale = min(1, across / width)
+        assert height * scale <= down, "the diagram is too tall for its sheet"
+        name_size = int(re.search(r'<text [^>]* font-size="(\d+)"', self.text)[1]) * scale * POINTS_PER_PIXEL
+        assert name_size >= next((size for most, size in SMALLEST_NAMES if len(self.subgroups) <= most), 0)
 
     def value(self, term, known):
         """Works out one side of an equation, as a set: an element is a set of one."""
