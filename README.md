@@ -24,8 +24,9 @@ Commas will do for spaces, and `"(123)(45)"` works too. Products are read from r
 It exits with 1 if there are more than sixty elements, 2 if it can't read an argument, and 3 if it can't
 write the page.
 
-A wide diagram scrolls on screen, and is shrunk to one sideways sheet in print. With more than about a
-hundred subgroups that's too small to read, but the list of subgroups gives every line of it in words.
+A wide diagram scrolls on screen, and is shrunk to one sideways sheet in print. Its names are then in at
+least 8-point type with up to sixty subgroups, 7-point with up to eighty, and 5-point with up to a hundred.
+Beyond that they may be too small to read, but the list of subgroups gives every line of it in words.
 
 ## What's proved
 
@@ -66,8 +67,8 @@ and write no handout.
 - Reading the text of a permutation, turning a rearranged list into cycles, and the exit codes.
 - That a name is the first in the alphabet among the shortest, and that subgroups are numbered from the
   smallest up.
-- The rest of the layout: each box's layer and color, that boxes don't overlap, and that a line climbs
-  clear of every other box.
+- The rest of the layout: each box's layer and color, that boxes don't overlap, that a line climbs clear
+  of every other box, and the size that the styles give the diagram on paper.
 - Putting all of that on the page: writing names and cycles, printing each part of the table, and drawing
   the lines and boxes where they were laid out.
 - The words of the exercises and answers: that each statement's words mean what was proved of it, that each

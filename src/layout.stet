@@ -16,6 +16,12 @@ const margin = 4
 const page_width = 660
 const widest_spacing = 70
 
+// A diagram that's wider than this is printed sideways, on a sheet of its own. style.html gives it
+// 267 mm by 140 mm there, and shrinks it if it needs more.
+pub const widest_upright = 800
+const sideways_width = 1010
+const sideways_height = 529
+
 pub data Point { x: Int, y: Int }
 
 // The points run upward, from the top of the inner subgroup's box to the bottom of the outer one's.
@@ -64,11 +70,12 @@ pub fn arrange(lattice: Lattice) -> Layout {
   layer_count = prime_factor_count(lattice.group.order()) + 1
   layers = untangled(slots, layer_count)
   width = layers.map(layer => natural_width(slots, layer)).max() else panic("there are no layers")
+  gaps = fitted_gaps(layer_count, width)
 
   var centers = List.filled(slots.size, Point { x: 0, y: 0 }), y = margin + box_height / 2
   for level, layer in reverse layers {
     for i, x in spread(slots, layer, width) { centers[layer[i]] = Point { x: margin + x, y } }
-    if level > 0 { y += box_height + gap_below(level, layer_count, width) }
+    if level > 0 { y += box_height + gaps[level - 1] }
   }
 
   straighten(slots, layers, lattice.subgroups.size, edit centers)
@@ -245,6 +252,18 @@ fn spread(slots: [Slot], layer: [Int], width: Int) -> List<Int> {
 fn gap_below(level: Int, layer_count: Int, width: Int) -> Int {
   is_fan = level == 1 or level == layer_count - 1
   max(44, if is_fan { width / 12 } else { width / 6 })
+}
+
+// The gaps between the layers, from the bottom up. A sideways diagram's are narrowed until it has
+// the shape of its sheet, since extra height would only make its names print smaller.
+fn fitted_gaps(layer_count: Int, width: Int) -> List<Int> {
+  gaps = List.filled_by(layer_count - 1, i => gap_below(i + 1, layer_count, width))
+  full_width = width + 2 * margin
+  if full_width <= widest_upright { return gaps }
+
+  tallest = max(full_width, sideways_width) * sideways_height / sideways_width
+  room = tallest - 2 * margin - layer_count * box_height
+  gaps.map(gap => min(gap, gap * room / gaps.sum()))
 }
 
 const slide_count = 20

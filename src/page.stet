@@ -129,12 +129,9 @@ fn table_cell(labels: [Text], product: Element) -> Html {
   "<td>{labels[product]}</td>"
 }
 
-// A diagram that's wider than this, in pixels, is printed sideways on a page of its own.
-const widest_upright_diagram = 800
-
 fn subgroup_diagram(lattice: Lattice) -> Html {
   arranged = layout.arrange(lattice)
-  class = if arranged.width > widest_upright_diagram { "diagram wide" } else { "diagram" }
+  class = if arranged.width > layout.widest_upright { "diagram wide" } else { "diagram" }
   """
     <section class="{class}">
     <h2>Subgroup diagram</h2>
