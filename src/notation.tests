@@ -26,6 +26,17 @@ expect parse(each("(1 2)(2 3)", "(2 1 2)", "2 2 1")) fails Mistake.repeated(2)
 expect parse("1 2 4") fails Mistake.missing(3)
 expect parse("(3 4)(12)") fails Mistake.ambiguous("12")
 
+// What the lecturer is shown: the permutation, or why it's refused.
+fn outcome(text: Str) -> Text {
+  tidied(text) catch mistake { mistake.message() }
+}
+
+expect parse(each(",", " , ")) fails Mistake.blank
+expect outcome(each("(1 2),", ",(1 2)", "[2,1],")) == "(1 2)"
+
+// In ⟨(1 2), (3 4)⟩ the comma separates two permutations, so they mustn't be read as one.
+expect outcome(each("(1 2),(3 4)", "(1 2), (3 4)")).contains("comma")
+
 test "any rearranged list is read as written, and so are its cycles" (seed: u32, size: u8) {
   var images = List.filled_by(Int(size) % 30 + 1, i => i + 1), rng = random.new(seed)
   rng.shuffle(edit images)
