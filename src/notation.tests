@@ -49,6 +49,9 @@ table Piece | text: Str {
   open      | "("
   close     | ")"
   square    | "["
+  unsquare  | "]"
+  cycle     | "(3 4)"
+  list      | "[2 1]"
   space     | " "
   comma     | ","
   one       | "1"
@@ -60,4 +63,20 @@ table Piece | text: Str {
 test "any text is read or refused, with no panic" (pieces: List<Piece>) {
   parsed = parse(pieces.map(piece => piece.text).join("")) catch _ { return }
   expect parse(cycle_text(parsed)) == parsed
+}
+
+// Short texts are likelier to be readable, so this tries each start of the one that's drawn.
+test "a comma does what a space does, unless it's refused for parting two cycles" (
+  pieces: List<Piece>,
+) {
+  var text = ""
+  for piece in pieces.first_items(12) {
+    text.add(piece.text)
+    if outcome(text).contains("comma") {
+      expect text.replace(" ", "").contains("),")
+      expect text.replace(" ", "").replace(",", "").contains(")(")
+    } else {
+      expect outcome(text) == outcome(text.replace(",", " "))
+    }
+  }
 }
