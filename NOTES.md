@@ -29,6 +29,8 @@
   aren't multiplied.
 - If no cycle of a permutation has a space or a comma between two digits, each digit is a point, so (12)
   swaps 1 and 2, and so does (12,). A mixture such as (3 4)(12) is refused, since 12 could be one point.
+- A comma between cycles is refused, since "(1 2), (3 4)" could be one permutation or two. One before or
+  after a permutation is ignored, and one by itself is refused as blank.
 - The empty set isn't a subgroup. Subgroups are numbered from the smallest up.
 - A subgroup's layer is the number of prime factors in its order, and its color shows the order.
 - A table that's too wide for the page is split into parts, each with all the rows.

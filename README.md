@@ -13,7 +13,8 @@ Build it with `stet build -o tmp/handouts`. Then:
     tmp/handouts "2 3 1 4" "2 1 4 3" --seed 7 --no-answers -o students.html
 
 Write each permutation in quotes, as disjoint cycles, or as the list of where 1, 2, 3 and so on go.
-Commas will do for spaces, and `"(123)(45)"` works too. Products are read from right to left.
+Commas will do for spaces, except between two cycles, and `"(123)(45)"` works too. Products are read from
+right to left.
 
 | Option | What it does |
 |-|-|

@@ -5,6 +5,7 @@ import ./permutation { Permutation, identity }
 pub type Mistake =
   | blank
   | unmatched_brackets
+  | comma_between_cycles
   | not_a_point(Text)
   | repeated(Int)
   | missing(Int)
@@ -14,6 +15,8 @@ pub fn Mistake.message(self) -> Text {
   match self {
     :blank => "it's blank. The identity is written ()"
     :unmatched_brackets => "each cycle needs its own pair of brackets, as in (1 2 3)(4 5)"
+    :comma_between_cycles =>
+      "there's a comma between cycles. Leave it out, or give each permutation its own quotes"
     :not_a_point(word) => "{word} isn't a point. Points are numbered 1, 2, 3 and so on"
     :repeated(point) => "{point} appears twice"
     :missing(point) => "{point} is missing from the list. For a cycle, write brackets: (1 2 3)"
@@ -21,8 +24,10 @@ pub fn Mistake.message(self) -> Text {
   }
 }
 
+const separators = ascii_set_where(byte => byte.is_space() or byte == ',')
+
 pub fn parse(text: Str) -> Permutation {
-  trimmed = text.trim()
+  trimmed = text.trim_chars(separators)
   if trimmed.is_empty() { fail Mistake.blank }
   if trimmed.starts_with("(") { return parse_cycles(trimmed) }
   if trimmed.strip_prefix("[") is some(rest) and rest.strip_suffix("]") is some(inside) {
@@ -38,7 +43,10 @@ fn parse_cycles(text: Str) -> Permutation {
     opened = rest.strip_prefix("(") else fail Mistake.unmatched_brackets
     (inside, some(after)) = opened.cut(')') else fail Mistake.unmatched_brackets
     written.push(split_words(inside))
-    rest = after.trim()
+    rest = after.trim_chars(separators)
+
+    // In ⟨(1 2), (3 4)⟩ the comma parts two permutations, so it can't be taken for a space.
+    if rest.starts_with("(") and after.cut('(').0.has(',') { fail Mistake.comma_between_cycles }
   }
 
   // In (123)(45), each digit is a point. Beside a cycle with spaces, (45) might be the point 45.

@@ -33,9 +33,7 @@ fn outcome(text: Str) -> Text {
 
 expect parse(each(",", " , ")) fails Mistake.blank
 expect outcome(each("(1 2),", ",(1 2)", "[2,1],")) == "(1 2)"
-
-// In ⟨(1 2), (3 4)⟩ the comma separates two permutations, so they mustn't be read as one.
-expect outcome(each("(1 2),(3 4)", "(1 2), (3 4)")).contains("comma")
+expect parse(each("(1 2),(3 4)", "(1 2), (3 4)")) fails Mistake.comma_between_cycles
 
 test "any rearranged list is read as written, and so are its cycles" (seed: u32, size: u8) {
   var images = List.filled_by(Int(size) % 30 + 1, i => i + 1), rng = random.new(seed)
