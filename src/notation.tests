@@ -7,6 +7,13 @@ test "cycles may have spaces, commas or neither" {
   expect tidied(written) == "(1 2 3)(4 5)"
 }
 
+test "a no-break or thin space, as pasted from a document, is a space" {
+  space = each("\u{a0}", "\u{202f}", "\u{2009}")
+  written = each("(1 2 3)(4 5)", " (123) (45) ", "2 3 1 5 4", " [2, 3, 1, 5, 4] ")
+  expect tidied(written.replace(" ", space)) == "(1 2 3)(4 5)"
+  expect parse(space) fails Mistake.blank
+}
+
 test "a list says where 1, 2, 3 and so on go" {
   expect tidied(each("2 3 1 5 4", "[2,3,1,5,4]", "23154", "2 3 1 5 4 6")) == "(1 2 3)(4 5)"
 }
