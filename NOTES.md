@@ -31,6 +31,8 @@
   swaps 1 and 2, and so does (12,). A mixture such as (3 4)(12) is refused, since 12 could be one point.
 - A comma between cycles is refused, since "(1 2), (3 4)" could be one permutation or two. One before or
   after a permutation is ignored, and one by itself is refused as blank.
+- Any kind of space separates points, including the no-break and thin ones in pasted text. So a point's
+  number can't have a space between its thousands.
 - The empty set isn't a subgroup. Subgroups are numbered from the smallest up.
 - A subgroup's layer is the number of prime factors in its order, and its color shows the order.
 - A table that's too wide for the page is split into parts, each with all the rows.

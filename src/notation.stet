@@ -1,5 +1,6 @@
 // Reads and writes permutations as a lecturer does: as cycles, such as (1 2 3)(4 5), or as a
 // rearranged list, such as 2 3 1 5 4.
+import unicode
 import ./permutation { Permutation, identity }
 
 pub type Mistake =
@@ -24,10 +25,8 @@ pub fn Mistake.message(self) -> Text {
   }
 }
 
-const separators = ascii_set_where(byte => byte.is_space() or byte == ',')
-
 pub fn parse(text: Str) -> Permutation {
-  trimmed = text.trim_chars(separators)
+  trimmed = trim_separators(text)
   if trimmed.is_empty() { fail Mistake.blank }
   if trimmed.starts_with("(") { return parse_cycles(trimmed) }
   if trimmed.strip_prefix("[") is some(rest) and rest.strip_suffix("]") is some(inside) {
@@ -43,7 +42,7 @@ fn parse_cycles(text: Str) -> Permutation {
     opened = rest.strip_prefix("(") else fail Mistake.unmatched_brackets
     (inside, some(after)) = opened.cut(')') else fail Mistake.unmatched_brackets
     written.push(split_words(inside))
-    rest = after.trim_chars(separators)
+    rest = trim_separators(after)
 
     // In ⟨(1 2), (3 4)⟩ the comma parts two permutations, so it can't be taken for a space.
     if rest.starts_with("(") and after.cut('(').0.has(',') { fail Mistake.comma_between_cycles }
@@ -75,9 +74,13 @@ fn parse_list(text: Str) -> Permutation {
   from_cycles(trace_cycles(List.filled_by(images.size, i => i + 1), point => images[point - 1]))
 }
 
+fn trim_separators(text: Str) -> Str {
+  unicode.trim_where(text, char => char.is_space() or char == ',')
+}
+
 fn split_words(text: Str) -> List<Text> {
   spaced = text.replace(",", " ")
-  spaced.words().map(word => Text(word))
+  unicode.words(spaced).map(word => Text(word))
 }
 
 fn parse_points(words: [Text], is_compact: Bool) -> List<Int> {
