@@ -7,6 +7,12 @@
   alone, so the inverse of a 5-cycle a is a⁴.
 - **What form and language should the handout have?** It's one HTML page to print, in English. A course
   taught in French would need a translation, and one that's set in LaTeX another writer.
+- **Should a very large diagram be spread over several sheets?** It's shrunk to one. Twelve groups have more
+  than a hundred subgroups, and four of those get names smaller than 5 points: "(12)" "(34)" "(56)" "(78)"
+  "(9 10)" gets under 2. The alternatives are sheets to tape together, or leaving the diagram out in print.
+- **Is (12) a swap even when another permutation uses the point 12?** It is, since each is read by itself:
+  "(12 13)" "(12)" gives b = (1 2), and the handout's first line says so. It could be refused instead.
+  The same doubt refuses (1 2 3)(10), where the 10 can only be a point that stays put.
 
 ## Rules that must always hold
 1. Every row and every column of the table holds each element exactly once, and each entry is the true

@@ -59,9 +59,9 @@ of numbers, and they stop before anything is written as text.
 - A centralizer has just the elements that commute with x. A conjugacy class has every conjugate once, and
   its size is the group's order over the centralizer's.
 
-It isn't proved that the program never crashes. Indexes, and a few facts about the layout, such as that a
-line visits every layer on its way, are checked as it runs. If one of those checks failed, it would stop
-and write no handout.
+It isn't proved that the program never crashes, or that it always finishes once the permutations have been
+expanded. Indexes, and a few facts about the layout, such as that a line visits every layer on its way, are
+checked as it runs. If one of those checks failed, it would stop and write no handout.
 
 ## What's only tested
 
@@ -70,8 +70,9 @@ and write no handout.
   smallest up.
 - The rest of the layout: each box's layer and color, that boxes don't overlap, that a line climbs clear
   of every other box, and the size that the styles give the diagram on paper.
-- Putting all of that on the page: writing names and cycles, printing each part of the table, and drawing
-  the lines and boxes where they were laid out.
+- Putting all of that on the page: writing cycles and the names of elements and subgroups, printing each
+  part of the table and the list of subgroups, drawing the lines and boxes where they were laid out, and
+  including every exercise that was chosen.
 - The words of the exercises and answers: that each statement's words mean what was proved of it, that each
   sentence quotes the right values, and which round an element is listed in.
 - Which calculations are set, and what `--seed` and `--no-answers` change.
