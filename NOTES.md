@@ -1,18 +1,9 @@
 # Notes
 
 ## Open questions
-- **Which way do products go?** The spec doesn't say. They go from right to left, as functions do:
-  xy does y first. Every handout says so. A course that goes the other way needs the table transposed.
-- **May a shortest product use inverses?** It doesn't: a name is a product of the given permutations
-  alone, so the inverse of a 5-cycle a is a⁴.
-- **What form and language should the handout have?** It's one HTML page to print, in English. A course
-  taught in French would need a translation, and one that's set in LaTeX another writer.
-- **Should a very large diagram be spread over several sheets?** It's shrunk to one. Twelve groups have more
-  than a hundred subgroups, and four of those get names smaller than 5 points: "(12)" "(34)" "(56)" "(78)"
-  "(9 10)" gets under 2. The alternatives are sheets to tape together, or leaving the diagram out in print.
-- **Is (12) a swap even when another permutation uses the point 12?** It is, since each is read by itself:
-  "(12 13)" "(12)" gives b = (1 2), and the handout's first line says so. It could be refused instead.
-  The same doubt refuses (1 2 3)(10), where the 10 can only be a point that stays put.
+- **Should "two cosets, neither of them N" be two different ones?** They are when G/N has two to offer. If N
+  is half of G there's only one, and it's multiplied by itself. The exercise could be left out instead.
+- **Should `--quotient e` work when G is trivial?** It exits with 2, since that handout's only label is G.
 
 ## Rules that must always hold
 1. Every row and every column of the table holds each element exactly once, and each entry is the true
@@ -24,8 +15,15 @@
 5. The diagram joins two subgroups when one contains the other with none between, and only then.
 6. An exercise asks for a counterexample only when the program has found one.
 7. Every worked answer is right.
+8. A quotient is only ever by a normal subgroup. Each element of G is in exactly one coset, and whichever
+   members I multiply, the result is in the coset that the table gives.
+9. The list from `--normal` has every normal subgroup once, and nothing else.
+10. Without `--normal` or `--quotient`, a handout is just what it was before there were those options.
 
 ## Other rules
+- Products go from right to left, as functions do: xy does y first.
+- A name is a product of the given permutations alone, so the inverse of a 5-cycle a is a⁴.
+- The handout is one HTML page, in English. A diagram takes one sheet, however small that makes it.
 - The generators are called a, b, c, d, f and so on, in the order given, skipping e, i, l and o. With more
   than nineteen, they're g₁, g₂ and so on. One that's repeated, or is the identity, keeps its letter but
   appears in no name.
@@ -34,7 +32,8 @@
 - Points are numbered from 1, and needn't be consecutive. Cycles that share a point are refused, and
   aren't multiplied.
 - If no cycle of a permutation has a space or a comma between two digits, each digit is a point, so (12)
-  swaps 1 and 2, and so does (12,). A mixture such as (3 4)(12) is refused, since 12 could be one point.
+  swaps 1 and 2, and so does (12,), even when another permutation uses the point 12. A mixture such as
+  (3 4)(12) is refused, since 12 could be one point.
 - A comma between cycles is refused, since "(1 2), (3 4)" could be one permutation or two. One before or
   after a permutation is ignored, and one by itself is refused as blank.
 - Any kind of space separates points, including the no-break and thin ones in pasted text. So a point's
@@ -45,3 +44,16 @@
 - An exercise that would be pointless in the group is left out, so the trivial group has none. A statement
   that's true of the group isn't mentioned, and each one that's false gets an exercise.
 - The seed is 1 unless it's given, and it's printed beside the exercises. It changes nothing above them.
+- In the list, a quotient is the first that fits of trivial, cyclic, abelian and nonabelian. The centre and
+  the commutator subgroup are marked. With `--quotient`, they're those of G/N.
+- N has to be spelled exactly: h2, H02 and Centre are refused. It's looked up once G is known, so a group of
+  more than sixty elements exits with 1 whatever N is.
+- A coset is named by its first member and N, or just N, and the cosets come in the order of those members.
+- A subgroup of G/N has the label of the subgroup of G that its cosets make up, as in H₆/N, and they keep
+  G's order. The smallest is {N}, unless N is G. A quotient's boxes are as wide as its longest label needs.
+- On a quotient's page, the usual exercises and statements say G/N for G, and N for e. The product from
+  cycles multiplies the first member of each coset.
+- Four more exercises follow them, unless N is {e} or G: that N is normal, that a product of cosets doesn't
+  depend on the members, and a counterexample on orders and one on commuting, each just when there is one.
+- To show that N is normal, every generator that was given is used, even a repeat or the identity.
+- In "If xN and yN commute, then so do x and y", x and y may be in N.
