@@ -4,6 +4,7 @@ import system
 import ./expansion
 import ./group
 import ./lattice { Lattice }
+import ./normal_list
 import ./notation
 import ./page
 import ./permutation { Permutation }
@@ -15,6 +16,7 @@ data Options {
   out: cli.File?,    // save the page here, instead of printing it
   seed: Int = 1,     // choose another set of exercises
   no_answers: Bool,  // leave out the worked answers, for the students' copy
+  normal: Bool,      // list the normal subgroups as plain text, in place of the page
 }
 
 type Arguments = List<Text> where it.size > 0
@@ -30,11 +32,13 @@ fn parse_all(arguments: [Text]) -> List<Permutation> {
 fn run(options: Options) {
   generators = parse_all(options.permutations)
   generated = group.generate(generators) catch _ { fail Failure.too_many_elements }
+  text = write(Lattice(generated), options)
+  io.save_or_print(options.out?.path(), add => add(text)) catch e { fail Failure.not_written(e) }
+}
+
+fn write(whole: Lattice, options: Options) -> Text {
   edition = page.Edition { seed: options.seed, has_answers: not options.no_answers }
-  html = page.handout(Lattice(generated), edition)
-  io.save_or_print(options.out?.path(), add => add(html.text())) catch e {
-    fail Failure.not_written(e)
-  }
+  if options.normal { normal_list.write(whole) } else { page.handout(whole, edition).into_text() }
 }
 
 fn report(exit_code: u8, message: Str) -> u8 {

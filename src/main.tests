@@ -76,3 +76,34 @@ test "a mistake names the permutation that it's in" with scenarios {
     expect run_command("--help").stdout.contains("usage")
   })
 }
+
+test "the normal subgroups are listed, or saved in a file" with scenarios {
+  with_tool(() => {
+    stdout = """
+      \{e} (order 1, quotient nonabelian): e
+      H₂ (order 2, quotient abelian, centre, commutator): e, a²
+      H₆ (order 4, quotient cyclic): e, a, a², a³
+      H₇ (order 4, quotient cyclic): e, b, a², a²b
+      H₈ (order 4, quotient cyclic): e, a², ab, ba
+      G (order 8, quotient trivial): e, a, b, a², ab, ba, a³, a²b
+
+      """
+    expect run_command("(1234) (13) --normal") == CommandResult { stdout }
+    expect run_command("(1234) (13) --normal -o list.txt") == CommandResult {}
+    expect read_file("list.txt") == stdout
+  })
+}
+
+test "the seed and --no-answers don't affect the list" with scenarios {
+  with_tool(() => {
+    stdout = """
+      \{e} (order 1, quotient cyclic, commutator): e
+      H₁ (order 2, quotient cyclic): e, b
+      H₂ (order 3, quotient cyclic): e, a, a²
+      G (order 6, quotient trivial, centre): e, a, b, a², ab, a²b
+
+      """
+    expect run_command("(123) (45) --normal") == CommandResult { stdout }
+    expect run_command("(123) (45) --normal --seed 5 --no-answers") == CommandResult { stdout }
+  })
+}

@@ -112,6 +112,31 @@ def all_subgroups(group):
     return found
 
 
+def center(group):
+    return frozenset(x for x in group if all(times(x, y) == times(y, x) for y in group))
+
+
+def commutator_subgroup(group):
+    return frozenset(distances({product([x, y, inverse(x), inverse(y)]) for x in group for y in group}))
+
+
+def onto_quotient(group, normal):
+    """What each element does to the left cosets. Those permutations make a copy of the quotient."""
+    numbers = {}
+    coset = {x: numbers.setdefault(frozenset(times(x, h) for h in normal), len(numbers)) for x in group}
+    members = {number: x for x, number in coset.items()}
+    images = {x: [(number, coset[times(x, y)]) for number, y in members.items()] for x in group}
+    return {x: shared(frozenset((p, image) for p, image in images[x] if p != image)) for x in group}
+
+
+def kind_of(group):
+    if len(group) == 1:
+        return "trivial"
+    if any(len(distances([x])) == len(group) for x in group):
+        return "cyclic"
+    return "abelian" if center(group) == group else "nonabelian"
+
+
 def letters(name):
     """Writes out a name's powers and brackets."""
     stack = [[]]
@@ -240,6 +265,17 @@ class Page:
         assert height * scale <= down, "the diagram is too tall for its sheet"
         name_size = int(re.search(r'<text [^>]* font-size="(\d+)"', self.text)[1]) * scale * POINTS_PER_PIXEL
         assert name_size >= next((size for most, size in SMALLEST_NAMES if len(self.subgroups) <= most), 0)
+
+    def normal_list(self):
+        """What --normal has to print, given this page's labels, names and order."""
+        text, marks = "", {", centre": center(self.group), ", commutator": commutator_subgroup(self.group)}
+        for label, h in self.subgroups.items():
+            if is_normal(h, self.group):
+                kind = kind_of(set(onto_quotient(self.group, h).values()))
+                marked = "".join(mark for mark, subgroup in marks.items() if subgroup == h)
+                names = ", ".join(name for name, x in self.elements.items() if x in h)
+                text += f"{label} (order {len(h)}, quotient {kind}{marked}): {names}\n"
+        return text
 
     def value(self, term, known):
         """Works out one side of an equation, as a set: an element is a set of one."""
@@ -396,16 +432,26 @@ def respelled(cycles, rng):
     return rng.choice(ways)
 
 
+def run(command):
+    return subprocess.run(command, capture_output=True, encoding="utf-8", timeout=60)
+
+
+def output_of(command):
+    done = run(command)
+    assert (done.returncode, done.stderr) == (0, ""), done.stderr
+    return done.stdout
+
+
 def proofread(arguments, seed):
     rng = random.Random(seed)
     command = [os.environ["PROGRAM"], "--seed", str(seed), *(respelled(argument, rng) for argument in arguments)]
-    run = subprocess.run(command, capture_output=True, encoding="utf-8", timeout=60)
     generators = [from_cycles(argument) for argument in arguments]
     if distances(generators) is None:
-        assert (run.returncode, run.stdout) == (1, ""), run.stderr
+        refused = run(command)
+        assert (refused.returncode, refused.stdout) == (1, ""), refused.stderr
     else:
-        assert (run.returncode, run.stderr) == (0, ""), run.stderr
-        Page(run.stdout, generators)
+        page = Page(output_of(command), generators)
+        assert output_of([*command, "--normal"]) == page.normal_list()
     forget_products()
 
 
@@ -493,8 +539,8 @@ def varied_cases(rng):
         generators = [from_cycles(argument) for argument in arguments]
         if group := distances(generators, 70):
             square_roots = collections.Counter(times(x, x) for x in group)
-            center = [x for x in group if all(times(x, g) == times(g, x) for g in generators)]
-            by_kind.setdefault((len(group), len(center), *sorted(square_roots.values())), list(arguments))
+            central = [x for x in group if all(times(x, g) == times(g, x) for g in generators)]
+            by_kind.setdefault((len(group), len(central), *sorted(square_roots.values())), list(arguments))
         forget_products()
     # If the drawing goes stale, this says so.
     assert {order for order, *_ in by_kind} == set(range(1, 71))

@@ -1,0 +1,33 @@
+import ./samples { Sample }
+
+// The orders of the normal subgroups, of the centre and of the commutator subgroup.
+table known_orders(sample: Sample) -> (List<Int>, Int, Int) {
+  :trivial  => ([1], 1, 1)
+  :c2       => ([1, 2], 2, 1)
+  :klein    => ([1, 2, 2, 2, 4], 4, 1)
+  :c6       => ([1, 2, 3, 6], 6, 1)
+  :s3       => ([1, 3, 6], 1, 3)
+  :d4       => ([1, 2, 4, 4, 4, 8], 2, 2)
+  :q8       => ([1, 2, 4, 4, 4, 8], 2, 2)
+  :c2_cubed => ([1, 2, 2, 2, 2, 2, 2, 2, 4, 4, 4, 4, 4, 4, 4, 8], 8, 1)
+  :a4       => ([1, 4, 12], 1, 4)
+  :f21      => ([1, 7, 21], 1, 7)
+  :s4       => ([1, 4, 12, 24], 1, 12)
+  :a5       => ([1, 60], 1, 60)
+  :c60      => ([1, 2, 3, 4, 5, 6, 10, 12, 15, 20, 30, 60], 60, 1)
+}
+
+test "well-known groups have their well-known normal subgroups" {
+  sample = each(Sample.all)
+  lattice = Lattice(group.generate(sample.generators()))
+  (all_orders, center_order, commutator_order) = known_orders(sample)
+  expect find_all(lattice).map(id => lattice.order_of(id)) == all_orders
+  expect lattice.order_of(center(lattice)) == center_order
+  expect lattice.order_of(commutator_subgroup(lattice)) == commutator_order
+}
+
+test "the quotients of the quaternions" {
+  q8 = Lattice(group.generate(Sample.q8.generators()))
+  expect find_all(q8).map(id => quotient_kind(q8, id))
+    == [:nonabelian, :abelian, :cyclic, :cyclic, :cyclic, :trivial]
+}
