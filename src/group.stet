@@ -1,4 +1,4 @@
-// A group's multiplication table. From here on, an element is its position in the expansion.
+// A group's multiplication table. From here on, an element is its position in the table.
 import ./expansion { Expansion, Word, are_different, expand, makes_over_sixty }
 import ./laws
 import ./permutation { Permutation, is_product }
@@ -7,11 +7,18 @@ pub type Element = Int
 
 pub const identity: Element = 0
 
-pub type Group { pub readonly expansion: Expansion, pub readonly products: List<List<Element>> }
-  // Each entry of the table is the true product of its row and its column.
-  claim @products.size == @expansion.elements.size
-  claim every x, row in @products {
-    row.size == @products.size and are_products(@expansion.elements, x, row)
+// The group G, whose elements are the expansion's permutations in order, or a quotient G/N.
+pub type Group {
+  pub readonly expansion: Expansion,
+  // A quotient's elements are cosets. This has the first member of each, as an element of G.
+  pub readonly first_members: List<Element>?,
+  pub readonly products: List<List<Element>>,
+}
+  // In G, each entry of the table is the true product of its row and its column.
+  claim if @first_members is none {
+    @products.size == @expansion.elements.size and every x, row in @products {
+      row.size == @products.size and are_products(@expansion.elements, x, row)
+    }
   }
 
 spec fn are_products(elements: [Permutation], x: Int, row: [Int]) -> Bool {
@@ -36,8 +43,16 @@ pub fn generate(generators: [Permutation]) -> Group {
     products.push(table_row(expanded, x))
   }
 
-  Group { expansion: expanded, products }
+  Group { expansion: expanded, first_members: none, products }
 }
+
+// Multiplies cosets by their first members. `coset_of` says which coset each element is in.
+pub fn Group.quotient(self, firsts: [Element], coset_of: [Element]) -> Group {
+  products = firsts.map(x => firsts.map(y => coset_of[@times(x, y)]))
+  Group { expansion: @expansion, first_members: copy firsts, products }
+}
+
+pub fn Group.is_quotient(self) -> Bool { @first_members is not none }
 
 fn table_row(expanded: Expansion, x: Element) -> List<Element> {
   proved require 0 <= x < expanded.elements.size
@@ -120,9 +135,16 @@ pub fn Group.powers(self, x: Element) -> List<Element> {
   powers
 }
 
-pub fn Group.permutation(self, x: Element) -> read Permutation { @expansion.elements[x] }
+// The element of G that stands for x. That's x itself, or in a quotient, its first member.
+fn Group.representative(self, x: Element) -> Element {
+  if @first_members is some(firsts) { firsts[x] } else { x }
+}
 
-pub fn Group.word(self, x: Element) -> read Word { @expansion.words[x] }
+pub fn Group.permutation(self, x: Element) -> read Permutation {
+  @expansion.elements[@representative(x)]
+}
+
+pub fn Group.word(self, x: Element) -> read Word { @expansion.words[@representative(x)] }
 
 // The harm to rule out: a row or a column that repeats an element, or lacks one.
 pub proof fn each_row_has_each_element_once(group: Group, x: Element) {

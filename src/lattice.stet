@@ -1,6 +1,6 @@
 // A group's subgroups, and which of them lie directly inside which.
-import ./group { Element, Group }
-import ./names { lowered }
+import ./group { Element, Group, identity }
+import ./names { group_name, lowered, set_text }
 import ./subgroups {
   Subset, are_all_subgroups, are_members, forms_subgroup, is_subgroup, is_subset, lists_subgroup,
 }
@@ -13,6 +13,8 @@ pub type Lattice {
   pub readonly subgroups: List<Subset>,
   // For each subgroup, its maximal subgroups. These are the lines of the diagram.
   pub readonly maximal: List<List<SubgroupId>>,
+  // The number in each subgroup's label. A quotient's subgroups take theirs from G's.
+  pub readonly numbers: List<Int>,
 }
   claim are_all_subgroups(@group, @subgroups)
   claim @maximal.size == @subgroups.size
@@ -45,8 +47,10 @@ pub fn Lattice.new(take group: Group) -> Lattice {
 
   all = subgroups.find_all(group)
   maximal = all.map(outer => find_maximal(group, all, outer))
-  Lattice { group, subgroups: all, maximal }
+  Lattice { group, subgroups: all, maximal, numbers: List.filled_by(all.size, id => id) }
 }
+
+pub fn Lattice.renumber(edit self, take numbers: List<Int>) { @numbers = numbers }
 
 fn find_maximal(group: Group, all: [Subset], outer: Subset) -> List<SubgroupId> {
   proved require are_all_subgroups(group, all)
@@ -105,7 +109,11 @@ pub fn Lattice.id_of(self, members: [Element]) -> SubgroupId {
 pub fn Lattice.order_of(self, id: SubgroupId) -> Int { subgroups.order(@subgroups[id]) }
 
 // The whole group is G, the trivial subgroup is {e}, and those between are H₁, H₂ and so on.
+// In a quotient they're G/N, {N} and H₁/N.
 pub fn Lattice.label(self, id: SubgroupId) -> Text {
   order = @order_of(id)
-  if order == @group.order() { "G" } else if order == 1 { "\{e}" } else { "H{lowered(id)}" }
+  if order == @group.order() { return group_name(@group) }
+  if order == 1 { return set_text(@group, [identity]) }
+  label = "H{lowered(@numbers[id])}"
+  if @group.is_quotient() { "{label}/N" } else { label }
 }

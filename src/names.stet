@@ -1,4 +1,4 @@
-// Writes an element's shortest product compactly, as a²b or (ab)³a.
+// Writes an element's shortest product compactly, as a²b or (ab)³a, and a coset's as a²bN.
 import ./group { Element, Group }
 
 // The identity is e, the exercises' unknowns are x, y and z, and i, l and o look like digits.
@@ -12,7 +12,12 @@ pub fn generator_name(position: Int, generator_count: Int) -> Text {
 
 pub fn name(group: Group, x: Element) -> Text {
   word = group.word(x)
-  if word.is_empty() { "e" } else { word_text(word, group.expansion.generators.size) }
+  product = word_text(word, group.expansion.generators.size)
+  if group.is_quotient() { "{product}N" } else if word.is_empty() { "e" } else { product }
+}
+
+pub fn group_name(group: Group) -> Text {
+  if group.is_quotient() { "G/N" } else { "G" }
 }
 
 pub fn list_text(group: Group, elements: [Element]) -> Text {
