@@ -1,7 +1,7 @@
 // Draws the subgroup diagram as SVG.
 import markup
 import ./lattice { Lattice, SubgroupId }
-import ./layout { Layout, Line, Point, box_height, box_width }
+import ./layout { Layout, Line, Point, box_height }
 import ./names { set_text }
 
 // A pale color for each order of subgroup. No number up to sixty has more than twelve divisors.
@@ -12,7 +12,8 @@ const fills: List<Text> = [
 
 pub fn draw(lattice: Lattice, layout: Layout) -> Html {
   lines: List<Html> = layout.lines.map(draw_line)
-  boxes: List<Html> = lattice.ids().map(id => draw_box(lattice, id, layout.centers[id]))
+  boxes: List<Html> =
+    lattice.ids().map(id => draw_box(lattice, id, layout.centers[id], layout.box_width))
   (width, height) = (layout.width, layout.height)
   """
     <svg xmlns="http://www.w3.org/2000/svg" width="{width}" height="{height}" viewBox="0 0 {width} {height}">
@@ -29,7 +30,7 @@ fn draw_line(line: Line) -> Html {
   "<polyline points=\"{points}\"/>\n"
 }
 
-fn draw_box(lattice: Lattice, id: SubgroupId, center: Point) -> Html {
+fn draw_box(lattice: Lattice, id: SubgroupId, center: Point, box_width: Int) -> Html {
   order = lattice.order_of(id)
   smaller_divisors =
     List.filled_by(order - 1, i => i + 1).count(n => lattice.group.order() % n == 0)

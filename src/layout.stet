@@ -6,9 +6,8 @@
 import random
 import ./lattice { Lattice, SubgroupId, is_maximal }
 
-pub const box_width = 32
 pub const box_height = 34
-const box_slot_width = box_width + 4
+const box_gap = 4
 const line_slot_width = 8
 const margin = 4
 
@@ -27,7 +26,7 @@ pub data Point { x: Int, y: Int }
 // The points run upward, from the top of the inner subgroup's box to the bottom of the outer one's.
 pub data Line { inner: SubgroupId, outer: SubgroupId, points: List<Point> }
 
-pub data Layout { width: Int, height: Int, centers: List<Point>, lines: List<Line> }
+pub data Layout { width: Int, height: Int, box_width: Int, centers: List<Point>, lines: List<Line> }
 
 // A place in a layer, for a box or for a line that passes through. It's joined to other slots in
 // the layers on either side. A subgroup's slot has the same position in the list as the subgroup.
@@ -62,8 +61,9 @@ pub fn arrange(lattice: Lattice) -> Layout {
       == is_maximal(lattice.group, lower, upper)
   }
 
+  box_width = box_width_for(lattice)
   var slots = lattice.ids().map(id => {
-    Slot { layer: prime_factor_count(lattice.order_of(id)), width: box_slot_width }
+    Slot { layer: prime_factor_count(lattice.order_of(id)), width: box_width + box_gap }
   })
 
   routes = add_routes(edit slots, lattice)
@@ -78,7 +78,7 @@ pub fn arrange(lattice: Lattice) -> Layout {
     if level > 0 { y += box_height + gaps[level - 1] }
   }
 
-  straighten(slots, layers, lattice.subgroups.size, edit centers)
+  straighten(slots, layers, lattice.subgroups.size, box_width, edit centers)
   lines = routes.map(route => trace_line(route, centers))
   prove every i, line in lines { (line.inner, line.outer) == ends(routes[i]) }
   prove every inner: Int, outer: Int {
@@ -89,9 +89,18 @@ pub fn arrange(lattice: Lattice) -> Layout {
   Layout {
     width: width + 2 * margin,
     height: y + box_height / 2 + margin,
+    box_width,
     centers: centers[..lattice.subgroups.size],
     lines,
   }
+}
+
+// One width fits all of G's labels, up to H₃₇₂. A quotient's run from G/N to H₃₇₂/N, and its boxes
+// are only as wide as they need to be, since a wider diagram prints smaller.
+fn box_width_for(lattice: Lattice) -> Int {
+  if not lattice.group.is_quotient() { return 32 }
+  sizes = lattice.ids().map(id => lattice.label(id).char_count())
+  14 + 6 * (sizes.max() else panic("a group has a subgroup"))
 }
 
 // By Lagrange's theorem, a subgroup's order has more prime factors than that of any inside it.
@@ -267,11 +276,16 @@ fn fitted_gaps(layer_count: Int, width: Int) -> List<Int> {
 }
 
 const slide_count = 20
-const clearance = 32
 
 // Slides each passing line toward the slot below it, so that it rises straight. It stays clear of
 // the slots beside it, since a line that hugs a box is hard to follow.
-fn straighten(slots: [Slot], layers: [List<Int>], box_count: Int, edit centers: List<Point>) {
+fn straighten(
+  slots: [Slot],
+  layers: [List<Int>],
+  box_count: Int,
+  clearance: Int,
+  edit centers: List<Point>,
+) {
   for _ in 0..slide_count {
     for layer in layers {
       for i, at in layer {

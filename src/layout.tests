@@ -1,12 +1,21 @@
 import ./group
+import ./normal
+import ./quotient { Quotient }
 import ./samples { Sample }
 
 fn sample_lattice(sample: Sample) -> Lattice { Lattice(group.generate(sample.generators())) }
 
+// The lattice of a sample, or of its quotient by the trivial subgroup or by the centre.
+fn each_lattice() -> Lattice {
+  whole = sample_lattice(each(Sample.all))
+  if each(true, false) { whole } else { Quotient(whole, each(0, normal.center(whole))).lattice }
+}
+
 expect [1, 2, 12, 32, 59, 60].map(prime_factor_count) == [0, 1, 3, 5, 1, 4]
 
 test "the boxes are inside the picture, and apart" {
-  layout = arrange(sample_lattice(each(Sample.all)))
+  layout = arrange(each_lattice())
+  box_width = layout.box_width
   for id, center in layout.centers {
     expect box_width / 2 < center.x < layout.width - box_width / 2
     expect box_height / 2 < center.y < layout.height - box_height / 2
@@ -17,7 +26,7 @@ test "the boxes are inside the picture, and apart" {
 }
 
 test "each maximal subgroup has one line, which climbs from its box to the outer one's" {
-  lattice = sample_lattice(each(Sample.all))
+  lattice = each_lattice()
   layout = arrange(lattice)
   for outer, maximal in lattice.maximal {
     expect layout.lines.filter(line => line.outer == outer).map(line => line.inner) == maximal
@@ -32,7 +41,8 @@ test "each maximal subgroup has one line, which climbs from its box to the outer
 }
 
 test "no line runs behind a box" {
-  layout = arrange(sample_lattice(each(Sample.all)))
+  layout = arrange(each_lattice())
+  box_width = layout.box_width
   for line in layout.lines {
     for i in 1..line.points.size {
       (low, high) = (line.points[i - 1], line.points[i])
@@ -58,4 +68,10 @@ test "the diagram of the cube's symmetries can use the whole width of its sidewa
   layout = arrange(Lattice(group.generate(samples.parse_all("(1 2 3 4); (1 2); (5 6)"))))
   expect layout.centers.size == 98
   expect layout.height * 267 <= layout.width * 140
+}
+
+test "a quotient's boxes grow with its labels" {
+  expect arrange(sample_lattice(:s4)).box_width == 32
+  expect arrange(Quotient(sample_lattice(:d4), 2).lattice).box_width == 38   // H₆/N
+  expect arrange(Quotient(sample_lattice(:s4), 16).lattice).box_width == 44  // H₂₈/N
 }
