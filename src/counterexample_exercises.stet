@@ -5,21 +5,21 @@ import ./counterexamples { Counterexample, Statement, Witness, is_genuine, is_tr
 import ./exercises { Exercise }
 import ./group { Element, Group }
 import ./lattice { Lattice, SubgroupId }
-import ./names { name, product_text, set_text }
+import ./names { group_name, name, product_text, set_text }
 
 pub fn choose(lattice: Lattice, edit rng: random.Rng) -> List<Exercise> {
   // A counterexample is asked for whenever the group has one, and never to a statement that's true.
   claim result.map(exercise => exercise.question)
     == Statement.all
       .filter(statement => not is_true_of(lattice.group, statement))
-      .map(question_about)
+      .map(statement => question_about(lattice.group, statement))
 
   var chosen = List<Exercise>()
   for done, statement in Statement.all {
     invariant chosen.map(exercise => exercise.question)
       == Statement.all[..done]
         .filter(each => not is_true_of(lattice.group, each))
-        .map(question_about)
+        .map(each => question_about(lattice.group, each))
 
     if counterexamples.find(lattice, statement, edit rng) is some(example) {
       chosen.push(ask_for(lattice, example))
@@ -33,13 +33,16 @@ pub fn choose(lattice: Lattice, edit rng: random.Rng) -> List<Exercise> {
 // they hold one.
 fn ask_for(lattice: Lattice, example: Counterexample) -> Exercise {
   proved require is_genuine(lattice, example)
-  claim result.question == question_about(example.statement())
+  claim result.question == question_about(lattice.group, example.statement())
 
-  Exercise { question: question_about(example.statement()), answer: explain(lattice, example) }
+  Exercise {
+    question: question_about(lattice.group, example.statement()),
+    answer: explain(lattice, example),
+  }
 }
 
-fn question_about(statement: Statement) -> Text {
-  "Find a counterexample in G to this statement: “{statement.text}”"
+fn question_about(group: Group, statement: Statement) -> Text {
+  "Find a counterexample in {group_name(group)} to this statement: “{statement.text(group)}”"
 }
 
 fn explain(lattice: Lattice, example: Counterexample) -> List<Text> {
@@ -72,7 +75,7 @@ fn explain(lattice: Lattice, example: Counterexample) -> List<Text> {
     :not_transitive(witness, middle) => why_not_transitive(lattice, witness, middle)
     :missing_order(divisor) => [
       "Take {divisor}, which divides {group.order()}.",
-      "The list has every subgroup of G. Their orders are {orders_text(lattice)}, and never {divisor}.",
+      "The list has every subgroup of {group_name(group)}. Their orders are {orders_text(lattice)}, and never {divisor}.",
     ]
   }
 }
@@ -111,7 +114,7 @@ fn why_not_transitive(lattice: Lattice, witness: Witness, middle: SubgroupId) ->
   [
     "Take K = {described(lattice, witness.subgroup)} and H = {described(lattice, middle)}.",
     "K is normal in H: {why_normal(group, "K", inner, outer)}.",
-    "H is normal in G: {why_normal(group, "H", outer, all)}.",
+    "H is normal in {group_name(group)}: {why_normal(group, "H", outer, all)}.",
     why_not_normal(lattice, "K", witness),
   ]
 }
@@ -123,7 +126,7 @@ fn why_not_normal(lattice: Lattice, letter: Str, witness: Witness) -> Text {
   x = name(group, witness.x)
   right = set_text(group, right_coset(group, lattice.members(witness.subgroup), witness.x))
   "The coset {x} · {letter} has {worked(group, witness.x, witness.h)}, which isn't in "
-    + "{letter} · {x} = {right}. So {letter} is not normal in G."
+    + "{letter} · {x} = {right}. So {letter} is not normal in {group_name(group)}."
 }
 
 // The subgroup itself is always both a left coset and a right one, so only the others are shown.

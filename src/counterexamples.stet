@@ -3,16 +3,30 @@ import random
 import ./cosets { is_in_right_coset, is_normal_in, normality_failure }
 import ./group { Element, Group, identity }
 import ./lattice { Lattice, SubgroupId, is_strictly_inside }
+import ./names { group_name, name }
 import ./subgroups { Subset, escaping_pair, is_subgroup, is_subset }
 
-pub table Statement       | text: Str {
-  commutative             | "xy = yx for all x and y."
-  square_roots_are_unique | "If x² = y², then x = y."
-  involutions_are_closed  | "If x² = e and y² = e, then (xy)² = e."
-  unions_are_subgroups    | "The union of two subgroups is a subgroup."
-  subgroups_are_normal    | "Every subgroup is normal."
-  normality_is_transitive | "If K is normal in H, and H is normal in G, then K is normal in G."
-  lagrange_has_a_converse | "Every divisor of the order of G is the order of a subgroup."
+pub type Statement =
+  | commutative
+  | square_roots_are_unique
+  | involutions_are_closed
+  | unions_are_subgroups
+  | subgroups_are_normal
+  | normality_is_transitive
+  | lagrange_has_a_converse
+
+pub fn Statement.text(self, group: Group) -> Text {
+  (g, e) = (group_name(group), name(group, identity))
+  match self {
+    :commutative => "xy = yx for all x and y."
+    :square_roots_are_unique => "If x² = y², then x = y."
+    :involutions_are_closed => "If x² = {e} and y² = {e}, then (xy)² = {e}."
+    :unions_are_subgroups => "The union of two subgroups is a subgroup."
+    :subgroups_are_normal => "Every subgroup is normal."
+    :normality_is_transitive =>
+      "If K is normal in H, and H is normal in {g}, then K is normal in {g}."
+    :lagrange_has_a_converse => "Every divisor of the order of {g} is the order of a subgroup."
+  }
 }
 
 // What each statement means. It's written from the words above, and knows nothing of the search.

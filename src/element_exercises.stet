@@ -3,10 +3,14 @@ import random
 import ./exercises { Exercise, pick }
 import ./group { Element, Group, identity }
 import ./laws
-import ./names { name, product_text, raised }
+import ./names { name, product_text, raised, setting }
 import ./notation { cycle_text }
 
-pub fn choose(group: Group, edit rng: random.Rng) -> List<Exercise> {
+pub fn choose(
+  group: Group,
+  edit rng: random.Rng,
+  ask_product: fn(Element, Element) -> Exercise,
+) -> List<Exercise> {
   var chosen = List<Exercise>()
   others = group.elements().filter(x => x != identity)
 
@@ -16,7 +20,7 @@ pub fn choose(group: Group, edit rng: random.Rng) -> List<Exercise> {
   })
 
   if pick(edit rng, pairs, ((x, y)) => not group.commute(x, y)) is some((x, y)) {
-    chosen.push(product(group, x, y))
+    chosen.push(ask_product(x, y))
   }
 
   if pick(edit rng, others, x => 3 <= group.powers(x).size <= 12) is some(x) {
@@ -30,20 +34,24 @@ pub fn choose(group: Group, edit rng: random.Rng) -> List<Exercise> {
   chosen
 }
 
-fn product(group: Group, x: Element, y: Element) -> Exercise {
+pub fn product(group: Group, x: Element, y: Element) -> Exercise {
+  Exercise {
+    question: "Work out {product_text(group, [x, y])} from the cycles, and check it against the table.",
+    answer: from_cycles(group, x, y),
+  }
+}
+
+// The steps in multiplying two elements of G, by following each point.
+pub fn from_cycles(group: Group, x: Element, y: Element) -> List<Text> {
   (left, right, xy) = (group.permutation(x), group.permutation(y), group.times(x, y))
   points = Set.of(left.moved_points() + right.moved_points()).keys().sorted()
   journeys =
     points.map(point => "{point} ↦ {right.image(point)} ↦ {left.image(right.image(point))}")
-  asked = product_text(group, [x, y])
-  Exercise {
-    question: "Work out {asked} from the cycles, and check it against the table.",
-    answer: [
-      "First do {name(group, y)} = {cycle_text(right)}, and then {name(group, x)} = {cycle_text(left)}.",
-      "{journeys.join(", ")}.",
-      "So {asked} = {cycle_text(group.permutation(xy))} = {name(group, xy)}.",
-    ],
-  }
+  [
+    "First do {name(group, y)} = {cycle_text(right)}, and then {name(group, x)} = {cycle_text(left)}.",
+    "{journeys.join(", ")}.",
+    "So {product_text(group, [x, y])} = {cycle_text(group.permutation(xy))} = {name(group, xy)}.",
+  ]
 }
 
 fn order_and_inverse(group: Group, x: Element) -> Exercise {
@@ -53,9 +61,9 @@ fn order_and_inverse(group: Group, x: Element) -> Exercise {
 
   order = powers.size
   Exercise {
-    question: "Find the order and the inverse of x = {name(group, x)}.",
+    question: "Find the order and the inverse of x = {name(group, x)}{setting(group)}.",
     answer: [
-      "Keep multiplying by x until e appears: {listed.join(", ")}.",
+      "Keep multiplying by x until {name(group, identity)} appears: {listed.join(", ")}.",
       "So the order is {order}, and the inverse is {power_of_x(order - 1)} = {name(group, group.inverse(x))}.",
     ],
   }
@@ -94,10 +102,10 @@ fn solve(group: Group, left: Element, right: Element, target: Element) -> Workin
 fn equation(group: Group, left: Element, right: Element, target: Element) -> Exercise {
   Working { undo_left, undo_right, halfway, solution } = solve(group, left, right, target)
   Exercise {
-    question: "Solve {name(group, left)} · x · {name(group, right)} = {name(group, target)} for x.",
+    question: "Solve {name(group, left)} · x · {name(group, right)} = {name(group, target)} for x{setting(group)}.",
     answer: [
-      "The table gives the inverses: {product_text(group, [undo_left, left])} = e and "
-        + "{product_text(group, [right, undo_right])} = e.",
+      "The table gives the inverses: {product_text(group, [undo_left, left])} = {name(group, identity)} and "
+        + "{product_text(group, [right, undo_right])} = {name(group, identity)}.",
       "Multiply both sides by {name(group, undo_left)} on the left, and by {name(group, undo_right)} on the right.",
       "So x = {product_text(group, [undo_left, target, undo_right])} = "
         + "{product_text(group, [halfway, undo_right])} = {name(group, solution)}.",

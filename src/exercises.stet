@@ -2,7 +2,10 @@
 import random
 import ./counterexample_exercises
 import ./element_exercises
+import ./group { Element }
 import ./lattice { Lattice }
+import ./quotient { Quotient }
+import ./quotient_exercises
 import ./subgroup_exercises
 
 // The answer has a line for each step.
@@ -11,7 +14,21 @@ pub data Exercise { question: Text, answer: List<Text> }
 // The same seed gives the same exercises. Any that would be pointless in this group are left out.
 pub fn choose(lattice: Lattice, seed: Int) -> List<Exercise> {
   var rng = random.new(seed)
-  var chosen = element_exercises.choose(lattice.group, edit rng)
+  choose_usual(lattice, edit rng, (x, y) => element_exercises.product(lattice.group, x, y))
+}
+
+pub fn choose_for_quotient(quotient: Quotient, seed: Int) -> List<Exercise> {
+  var rng = random.new(seed)
+  choose_usual(quotient.lattice, edit rng, (x, y) => quotient_exercises.product(quotient, x, y))
+}
+
+// These are set in G and in G/N alike, apart from how a product is worked out from the cycles.
+fn choose_usual(
+  lattice: Lattice,
+  edit rng: random.Rng,
+  ask_product: fn(Element, Element) -> Exercise,
+) -> List<Exercise> {
+  var chosen = element_exercises.choose(lattice.group, edit rng, ask_product)
   chosen.append(subgroup_exercises.choose(lattice, edit rng))
   chosen.append(counterexample_exercises.choose(lattice, edit rng))
   chosen

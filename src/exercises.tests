@@ -1,4 +1,5 @@
 import ./group
+import ./normal
 import ./samples { Sample }
 
 fn sample_lattice(sample: Sample) -> Lattice { Lattice(group.generate(sample.generators())) }
@@ -15,4 +16,20 @@ test "any group but the trivial one has exercises, all with answers" (sample: Sa
   chosen = choose(sample_lattice(sample), seed)
   expect chosen.is_empty() == (sample == :trivial)
   expect chosen.all(exercise => not exercise.answer.is_empty())
+}
+
+test "the usual exercises are set in G/N, and say so" (sample: Sample, seed: Int) {
+  whole = sample_lattice(sample)
+  in_quotient = choose_for_quotient(Quotient(whole, 0), seed)
+  expect in_quotient.size == choose(whole, seed).size
+  expect in_quotient.all(exercise => exercise.question.contains(" in G/N"))
+}
+
+test "each statement is judged in G/N" {
+  d4 = sample_lattice(:d4)
+  questions = choose_for_quotient(Quotient(d4, normal.center(d4)), 1).map(each => each.question)
+  expect questions.filter(question => question.contains("counterexample in")) == [
+    "Find a counterexample in G/N to this statement: “If x² = y², then x = y.”",
+    "Find a counterexample in G/N to this statement: “The union of two subgroups is a subgroup.”",
+  ]
 }

@@ -20,6 +20,11 @@ pub fn group_name(group: Group) -> Text {
   if group.is_quotient() { "G/N" } else { "G" }
 }
 
+// Says where a question is set. It goes without saying on a page that has only G.
+pub fn setting(group: Group) -> Text {
+  if group.is_quotient() { " in G/N" } else { "" }
+}
+
 pub fn list_text(group: Group, elements: [Element]) -> Text {
   elements.map(x => name(group, x)).join(", ")
 }

@@ -6,7 +6,7 @@ import ./exercises { Exercise, pick }
 import ./generation { rounds }
 import ./group { Element, Group, identity }
 import ./lattice { Lattice, SubgroupId }
-import ./names { list_text, name, set_text }
+import ./names { group_name, list_text, name, set_text, setting }
 
 // More cosets than this are tedious to write out.
 const most_cosets = 6
@@ -44,9 +44,9 @@ fn generated_subgroup(lattice: Lattice, x: Element, y: Element) -> Exercise {
   found = rounds(group, x, y)
   id = lattice.id_of([identity] + found.flat_map(round => round))
   Exercise {
-    question: "Which subgroup do {both} generate?",
+    question: "Which subgroup do {both} generate{setting(group)}?",
     answer: [
-      "Start from e, and multiply each new element on the right by {both}.",
+      "Start from {name(group, identity)}, and multiply each new element on the right by {both}.",
       "This gives {found.map(round => list_text(group, round)).join("; then ")}; then nothing new.",
       "So they generate {lattice.label(id)}, of order {lattice.order_of(id)}.",
     ],
@@ -76,7 +76,7 @@ fn cosets_of(lattice: Lattice, id: SubgroupId) -> Exercise {
   }
 
   Exercise {
-    question: "List the left cosets of H = {lattice.label(id)} in G. Is H normal?",
+    question: "List the left cosets of H = {lattice.label(id)} in {group_name(group)}. Is H normal?",
     answer,
   }
 }
@@ -86,7 +86,7 @@ fn centralizer(lattice: Lattice, x: Element) -> Exercise {
   class = conjugacy.class_of(group, x)
   (commuting, starts, conjugates) = (class.centralizer, class.conjugators, class.members)
   Exercise {
-    question: "Find the centralizer and the conjugacy class of x = {name(group, x)}.",
+    question: "Find the centralizer and the conjugacy class of x = {name(group, x)}{setting(group)}.",
     answer: [
       "The row and the column of x agree just at {set_text(group, commuting)}, "
         + "so the centralizer is {lattice.label(lattice.id_of(commuting))}.",
