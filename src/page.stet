@@ -5,8 +5,9 @@ import ./exercises { Exercise }
 import ./group { Element, Group, identity }
 import ./lattice { Lattice }
 import ./layout
-import ./names { generator_name, name, set_text }
+import ./names { generator_name, group_name, name, set_text }
 import ./notation { cycle_text }
+import ./quotient { Quotient }
 
 const style: Html = embed "style.html"
 
@@ -14,14 +15,33 @@ pub data Edition { seed: Int, has_answers: Bool }
 
 pub fn handout(lattice: Lattice, edition: Edition) -> Html {
   group = lattice.group
+  opening: Html = "{introduction(group)}\n{element_list(group, "Elements")}"
   chosen = exercises.choose(lattice, edition.seed)
+  assemble("A group of order {group.order()}", opening, lattice, chosen, edition)
+}
+
+pub fn quotient_handout(quotient: Quotient, edition: Edition) -> Html {
+  (whole, lattice) = (quotient.whole.group, quotient.lattice)
+  opening: Html =
+    "{introduction(whole)}\n{element_list(whole, "Elements of G")}\n{coset_list(quotient)}"
+  chosen = exercises.choose_for_quotient(quotient, edition.seed)
+  assemble("A quotient G/N of order {lattice.group.order()}", opening, lattice, chosen, edition)
+}
+
+fn assemble(
+  title: Str,
+  opening: Html,
+  lattice: Lattice,
+  chosen: [Exercise],
+  edition: Edition,
+) -> Html {
+  group = lattice.group
   answers: Html = if edition.has_answers and not chosen.is_empty() {
     answer_list(chosen)
   } else {
     ""
   }
 
-  title = "A group of order {group.order()}"
   """
     <!doctype html>
     <html lang="en">
@@ -32,12 +52,11 @@ pub fn handout(lattice: Lattice, edition: Edition) -> Html {
     {style}</head>
     <body>
     <h1>{title}</h1>
-    {introduction(group)}
-    {element_list(group)}
+    {opening}
     {multiplication_table(group)}
     {subgroup_diagram(lattice)}
     {subgroup_list(lattice)}
-    {question_list(chosen, edition.seed)}
+    {question_list(group, chosen, edition.seed)}
     {answers}
     </body>
     </html>
@@ -58,17 +77,36 @@ fn introduction(group: Group) -> Html {
     """
 }
 
-fn element_list(group: Group) -> Html {
+fn element_list(group: Group, heading: Str) -> Html {
   var items = List<Html>()
   for x in group.elements() {
     items.push("<li><b>{name(group, x)}</b> = {cycle_text(group.permutation(x))}</li>\n")
   }
 
   """
-    <h2>Elements</h2>
+    <h2>{heading}</h2>
     <p>The identity is e. Every other element is named by a shortest product of the generators.</p>
     <ul class="elements">
     {items}</ul>
+    """
+}
+
+fn coset_list(quotient: Quotient) -> Html {
+  (whole, factor) = (quotient.whole, quotient.lattice.group)
+  var items = List<Html>()
+  for coset in factor.elements() {
+    members = set_text(whole.group, quotient.members(coset))
+    items.push("<li><b>{name(factor, coset)}</b> = {members}</li>\n")
+  }
+
+  """
+    <h2>Cosets</h2>
+    <p>N is the normal subgroup <span id="normal">{whole.label(quotient.normal)}</span>. Its cosets are the elements of G/N.
+    The identity is N itself, and every other coset is named by its first member.</p>
+    <ul class="elements">
+    {items}</ul>
+    <p>The table and the subgroups that follow are those of G/N. A subgroup is called H/N when its cosets
+    make up the subgroup that's called H on the handout for G.</p>
     """
 }
 
@@ -154,7 +192,7 @@ fn subgroup_list(lattice: Lattice) -> Html {
 
   """
     <h2>Subgroups</h2>
-    <p>G has {rows.size.with_noun("subgroup", "subgroups")}.</p>
+    <p>{group_name(lattice.group)} has {rows.size.with_noun("subgroup", "subgroups")}.</p>
     <table class="subgroups">
     <thead><tr><th>Name</th><th>Order</th><th>Elements</th><th>Maximal subgroups</th></tr></thead>
     <tbody>
@@ -163,9 +201,9 @@ fn subgroup_list(lattice: Lattice) -> Html {
     """
 }
 
-fn question_list(chosen: [Exercise], seed: Int) -> Html {
+fn question_list(group: Group, chosen: [Exercise], seed: Int) -> Html {
   if chosen.is_empty() {
-    return "<h2>Exercises</h2>\n<p>G is too small to ask about.</p>"
+    return "<h2>Exercises</h2>\n<p>{group_name(group)} is too small to ask about.</p>"
   }
 
   var items = List<Html>()

@@ -46,3 +46,39 @@ test "the parts have every column once, however long the names" (order: Order, n
   parts = column_parts(List.filled(order, "a".repeat(name_size)), dense_width)
   expect parts.flat_map(part => part) == List.filled_by(order, x => x)
 }
+
+fn quotient_page(sample: Sample, normal: Int) -> Text {
+  quotient = Quotient(Lattice(group.generate(sample.generators())), normal)
+  quotient_handout(quotient, Edition { seed: 1, has_answers: true }).into_text()
+}
+
+test "a quotient's page opens with G, N and the cosets" {
+  (opening, _) = quotient_page(:d4, 2).cut_text("<table")
+  expect opening.contains("<h1>A quotient G/N of order 4</h1>")
+  expect opening.contains("a = (1 2 3 4), b = (1 3)")
+  expect opening.contains("<li><b>a²b</b> = (2 4)</li>")
+  expect opening.contains("N is the normal subgroup <span id=\"normal\">H₂</span>.")
+  expect opening.contains("""
+    <li><b>N</b> = \{e, a²}</li>
+    <li><b>aN</b> = \{a, a³}</li>
+    <li><b>bN</b> = \{b, a²b}</li>
+    <li><b>abN</b> = \{ab, ba}</li>
+    </ul>
+    """)
+}
+
+test "the table, the diagram and the subgroups are those of G/N" {
+  text = quotient_page(:d4, 2)
+  expect text.contains(
+    "<tr><th>bN</th><td>bN</td><td>abN</td><td class=\"identity\">N</td><td>aN</td></tr>"
+  )
+  expect text.count("<rect ") == 5 and text.count("<polyline ") == 6
+  expect text.contains("G/N has 5 subgroups.")
+  expect text.contains("<tr><th>H₇/N</th><td>2</td><td>\{N, bN}</td><td>\{N}</td></tr>")
+  expect text.contains("<td>H₆/N, H₇/N, H₈/N</td>")
+}
+
+test "G/G has no exercises, and says so" {
+  text = quotient_page(:s3, 5)
+  expect text.contains("G/N is too small to ask about.") and not text.contains("Worked answers")
+}
