@@ -71,7 +71,8 @@ pub fn class_of(group: Group, x: Element) -> Class {
   Class { centralizer: commuting, conjugators, members }
 }
 
-fn conjugate(group: Group, y: Element, x: Element) -> Element {
+// Returns yxy⁻¹.
+pub fn conjugate(group: Group, y: Element, x: Element) -> Element {
   require 0 <= x < group.order() and 0 <= y < group.order()
   claim never panics
   claim conjugates_to(group, y, x, result)

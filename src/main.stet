@@ -1,13 +1,17 @@
 import cli
 import io
 import system
+import ./conjugacy
 import ./expansion
 import ./group
-import ./lattice { Lattice }
+import ./lattice { Lattice, SubgroupId }
+import ./names { name, product_text }
+import ./normal
 import ./normal_list
 import ./notation
 import ./page
 import ./permutation { Permutation }
+import ./quotient { NotNormal, Quotient }
 
 // Writes a handout, as an HTML page, about the group that some permutations generate.
 // Write each as cycles, "(1 2 3)(4 5)", or as a rearranged list, "2 3 1 5 4".
@@ -17,13 +21,21 @@ data Options {
   seed: Int = 1,     // choose another set of exercises
   no_answers: Bool,  // leave out the worked answers, for the students' copy
   normal: Bool,      // list the normal subgroups as plain text, in place of the page
+  quotient: Text?,   // write about G/N, where N is a label such as H2, or centre or commutator
 }
 
 type Arguments = List<Text> where it.size > 0
 
-Options is cli.Cli { permutations as "PERMUTATION", out as "-o --out FILE" }
+Options is cli.Cli {
+  permutations as "PERMUTATION", out as "-o --out FILE", quotient as "--quotient N"
+}
 
-type Failure = too_many_elements | unreadable(Text, notation.Mistake) | not_written(io.Error)
+type Failure =
+  | too_many_elements
+  | unreadable(Text, notation.Mistake)
+  | no_such_subgroup(Text)
+  | not_normal(reason: Text)
+  | not_written(io.Error)
 
 fn parse_all(arguments: [Text]) -> List<Permutation> {
   arguments.map(text => notation.parse(text) catch e { fail Failure.unreadable(text, e) })
@@ -38,7 +50,24 @@ fn run(options: Options) {
 
 fn write(whole: Lattice, options: Options) -> Text {
   edition = page.Edition { seed: options.seed, has_answers: not options.no_answers }
+  if options.quotient is some(wanted) {
+    chosen = quotient_by(whole, wanted)
+    if options.normal { return normal_list.write(chosen.lattice) }
+    return page.quotient_handout(chosen, edition).into_text()
+  }
+
   if options.normal { normal_list.write(whole) } else { page.handout(whole, edition).into_text() }
+}
+
+fn quotient_by(whole: Lattice, wanted: Str) -> Quotient {
+  id = normal.find_named(whole, wanted) else fail Failure.no_such_subgroup(wanted)
+  Quotient(whole, id) catch witness { fail Failure.not_normal(why_not_normal(whole, id, witness)) }
+}
+
+fn why_not_normal(whole: Lattice, id: SubgroupId, witness: NotNormal) -> Text {
+  (g, x, h) = (whole.group, witness.x, witness.h)
+  "{whole.label(id)} is not normal in G: it has h = {name(g, h)}, but with x = {name(g, x)}, "
+    + "xhx⁻¹ = {product_text(g, [x, h, g.inverse(x)])} = {name(g, conjugacy.conjugate(g, x, h))} is outside it"
 }
 
 fn report(exit_code: u8, message: Str) -> u8 {
@@ -52,6 +81,11 @@ fn main() -> u8 {
       :too_many_elements =>
         report(1, "these permutations make more than {expansion.max_order} elements")
       :unreadable(text, mistake) => report(2, "can't read \"{text}\": {mistake.message()}")
+      :no_such_subgroup(text) => report(
+        2,
+        "G has no subgroup called \"{text}\". Give a label from its handout, or centre or commutator",
+      )
+      :not_normal(reason) => report(4, reason)
       :not_written(e) => report(3, "can't write the handout: {e}")
     }
   }

@@ -40,6 +40,9 @@ test "a refusal leaves an earlier handout alone" with scenarios {
     write_file("old.html", "old")
     expect run_command("(12345) (12) -o old.html").exit_code == 1
     expect run_command("(11) -o old.html").exit_code == 2
+    expect run_command("(12345) (12) --quotient G --normal -o old.html").exit_code == 1
+    expect run_command("(123) (12) --quotient H5 -o old.html").exit_code == 2
+    expect run_command("(123) (12) --quotient H1 -o old.html").exit_code == 4
     expect read_file("old.html") == "old"
   })
 }
@@ -105,5 +108,58 @@ test "the seed and --no-answers don't affect the list" with scenarios {
       """
     expect run_command("(123) (45) --normal") == CommandResult { stdout }
     expect run_command("(123) (45) --normal --seed 5 --no-answers") == CommandResult { stdout }
+  })
+}
+
+test "the handout on a quotient is printed, or saved in a file" with scenarios {
+  with_tool(() => {
+    printed = run_command("(1234) (13) --quotient H2").stdout
+    expect printed.contains("A quotient G/N of order 4")
+    expect run_command("(1234) (13) --quotient commutator -o square.html") == CommandResult {}
+    expect read_file("square.html") == printed
+  })
+}
+
+test "with both options, the list is that of the quotient" with scenarios {
+  with_tool(() => {
+    expect run_command("(1234) (12) --quotient H16 --normal") == CommandResult {
+      stdout: """
+        \{N} (order 1, quotient nonabelian, centre): N
+        H₂₈/N (order 3, quotient cyclic, commutator): N, abN, baN
+        G/N (order 6, quotient trivial): N, aN, bN, abN, baN, abaN
+
+        """,
+    }
+
+    expect run_command("(1234)(5678) (1537)(2846) (256)(478) --normal --quotient centre")
+      == CommandResult {
+        stdout: """
+          \{N} (order 1, quotient nonabelian, centre): N
+          H₁₃/N (order 4, quotient cyclic, commutator): N, aN, bN, abN
+          G/N (order 12, quotient trivial): N, aN, bN, cN, abN, acN, bcN, cbN, c²N, ac²N, bc²N, cbcN
+
+          """,
+      }
+
+    expect run_command("(123) (12) --quotient G --normal")
+      == CommandResult { stdout: "G/N (order 1, quotient trivial, centre, commutator): N\n" }
+  })
+}
+
+test "a subgroup that isn't normal is refused, with a conjugate that's outside it" with scenarios {
+  with_tool(() => {
+    stderr = "handouts: H₁ is not normal in G: it has h = b, but with x = a, "
+      + "xhx⁻¹ = a · b · a³ = a²b is outside it\n"
+    expect run_command("(1234) (13) --quotient H₁") == CommandResult { exit_code: 4, stderr }
+    expect run_command("(1234) (13) --quotient H1 --normal")
+      == CommandResult { exit_code: 4, stderr }
+  })
+}
+
+test "a label that G lacks is refused, and repeated" with scenarios {
+  with_tool(() => {
+    stderr = "handouts: G has no subgroup called \"H9\". "
+      + "Give a label from its handout, or centre or commutator\n"
+    expect run_command("(1234) (13) --quotient H9") == CommandResult { exit_code: 2, stderr }
   })
 }

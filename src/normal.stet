@@ -2,6 +2,7 @@
 import ./cosets { is_normal_in, normality_failure }
 import ./group { Element, Group }
 import ./lattice { Lattice, SubgroupId }
+import ./names { lowered }
 import ./subgroups { closure }
 
 // Returns an x and a member h for which xhx⁻¹ is outside the subgroup, or none if it's normal.
@@ -31,6 +32,25 @@ pub fn commutator_subgroup(lattice: Lattice) -> SubgroupId {
 
 fn commutator(group: Group, x: Element, y: Element) -> Element {
   group.times(group.times(group.times(x, y), group.inverse(x)), group.inverse(y))
+}
+
+// The subgroup that the lecturer means by this text. It needn't be normal.
+pub fn find_named(lattice: Lattice, text: Str) -> SubgroupId? {
+  match text {
+    "centre" | "center" => center(lattice)
+    "commutator" => commutator_subgroup(lattice)
+    else => lattice.ids().find_where(id => {
+      label = lattice.label(id)
+      text == label or text == as_typed(label)
+    })
+  }
+}
+
+// A label as it's typed on a plain keyboard: H2 for H₂, and e for {e}.
+fn as_typed(label: Str) -> Text {
+  var typed = label.replace("\{e}", "e")
+  for digit in 0..10 { typed = typed.replace(lowered(digit), "{digit}") }
+  typed
 }
 
 pub type QuotientKind = trivial | cyclic | abelian | nonabelian

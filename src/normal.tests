@@ -31,3 +31,19 @@ test "the quotients of the quaternions" {
   expect find_all(q8).map(id => quotient_kind(q8, id))
     == [:nonabelian, :abelian, :cyclic, :cyclic, :cyclic, :trivial]
 }
+
+test "a subgroup is found by its label, however that's typed" {
+  s4 = Lattice(group.generate(samples.parse_all("(1 2 3 4); (1 2)")))
+  expect find_named(s4, each("H₁₆", "H16")) == 16
+  expect find_named(s4, each("H₂₈", "H28", "commutator")) == 28
+  expect find_named(s4, each("\{e}", "e", "centre", "center")) == 0
+  expect find_named(s4, "G") == 29
+}
+
+test "nothing else names a subgroup, even the numbers that \{e} and G would have had" {
+  d4 = Lattice(group.generate(Sample.d4.generators()))
+  text =
+    each("H0", "H₀", "H9", "H₉", "H10", "H", "", "2", "H02", "H+2", "h2", "H2 ", "N", "a", "H₂/N")
+  expect find_named(d4, text) is none
+  expect find_named(Lattice(group.generate(Sample.trivial.generators())), each("\{e}", "e")) is none
+}
