@@ -5,7 +5,7 @@ import ./counterexamples { Counterexample, Statement, Witness, is_genuine, is_tr
 import ./exercises { Exercise }
 import ./group { Element, Group }
 import ./lattice { Lattice, SubgroupId }
-import ./names { group_name, name, product_text, set_text }
+import ./names { group_name, name, set_text, worked }
 
 pub fn choose(lattice: Lattice, edit rng: random.Rng) -> List<Exercise> {
   // A counterexample is asked for whenever the group has one, and never to a statement that's true.
@@ -82,10 +82,6 @@ fn explain(lattice: Lattice, example: Counterexample) -> List<Text> {
 
 fn take_elements(group: Group, x: Element, y: Element) -> Text {
   "Take x = {name(group, x)} and y = {name(group, y)}."
-}
-
-fn worked(group: Group, x: Element, y: Element) -> Text {
-  "{product_text(group, [x, y])} = {name(group, group.times(x, y))}"
 }
 
 fn described(lattice: Lattice, id: SubgroupId) -> Text {

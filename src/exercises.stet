@@ -19,7 +19,9 @@ pub fn choose(lattice: Lattice, seed: Int) -> List<Exercise> {
 
 pub fn choose_for_quotient(quotient: Quotient, seed: Int) -> List<Exercise> {
   var rng = random.new(seed)
-  choose_usual(quotient.lattice, edit rng, (x, y) => quotient_exercises.product(quotient, x, y))
+  usual =
+    choose_usual(quotient.lattice, edit rng, (x, y) => quotient_exercises.product(quotient, x, y))
+  usual + quotient_exercises.choose(quotient, edit rng)
 }
 
 // These are set in G and in G/N alike, apart from how a product is worked out from the cycles.

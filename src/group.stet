@@ -144,6 +144,13 @@ pub fn Group.permutation(self, x: Element) -> read Permutation {
   @expansion.elements[@representative(x)]
 }
 
+// The element of G that's the generator at this position.
+pub fn Group.generator(self, position: Int) -> Element {
+  require 0 <= position < @expansion.generators.size
+
+  @expansion.times_word(identity, [position])
+}
+
 pub fn Group.word(self, x: Element) -> read Word { @expansion.words[@representative(x)] }
 
 // The harm to rule out: a row or a column that repeats an element, or lacks one.

@@ -36,6 +36,11 @@ pub fn product_text(group: Group, factors: [Element]) -> Text {
   factors.map(x => name(group, x)).join(" · ")
 }
 
+// A product and its value, as in ab · a = b.
+pub fn worked(group: Group, x: Element, y: Element) -> Text {
+  "{product_text(group, [x, y])} = {name(group, group.times(x, y))}"
+}
+
 fn word_text(word: [Int], generator_count: Int) -> Text {
   var text = "", at = 0
   while at < word.size {

@@ -1,8 +1,20 @@
 // Exercises on how a quotient G/N comes from G.
+import random
+import ./conjugacy { conjugate }
 import ./element_exercises { from_cycles }
-import ./exercises { Exercise }
-import ./names { name, product_text, set_text }
+import ./exercises { Exercise, pick }
+import ./group { Element, identity }
+import ./names { generator_name, name, product_text, set_text, worked }
 import ./quotient { Coset, Quotient }
+
+// There's nothing to ask if N is {e} or G.
+pub fn choose(quotient: Quotient, edit rng: random.Rng) -> List<Exercise> {
+  order = quotient.whole.order_of(quotient.normal)
+  if order == 1 or order == quotient.whole.group.order() { return [] }
+
+  (first, second) = pick_members(quotient, edit rng)
+  [show_normal(quotient), multiply_twice(quotient, first, second)]
+}
 
 // A coset has no cycles of its own, so this multiplies the first member of each.
 pub fn product(quotient: Quotient, left: Coset, right: Coset) -> Exercise {
@@ -18,6 +30,65 @@ pub fn product(quotient: Quotient, left: Coset, right: Coset) -> Exercise {
   Exercise {
     question: "Work out {asked} in G/N from the cycles, and check it against the table.",
     answer,
+  }
+}
+
+fn show_normal(quotient: Quotient) -> Exercise {
+  (whole, members) = (quotient.whole.group, quotient.members(identity))
+  generator_count = whole.expansion.generators.size
+  var answer: List<Text> = [
+    "Work out xhx⁻¹ for each generator x, and each h in {described(quotient, identity)}.",
+  ]
+  for position in 0..generator_count {
+    (letter, x) = (generator_name(position, generator_count), whole.generator(position))
+    undo = name(whole, whole.inverse(x))
+    conjugates = members.map(h => {
+      "{letter} · {name(whole, h)} · {undo} = {name(whole, conjugate(whole, x, h))}"
+    })
+
+    answer.push("The inverse of {letter} is {undo}, and {conjugates.join(", ")}.")
+  }
+
+  answer.push(
+    "Every result is in N. Any element of G is a product of generators, so conjugating by it "
+      + "keeps each h in N too. So N is normal."
+  )
+
+  Exercise {
+    question: "Show that N is normal in G, by conjugating its members by each generator of G.",
+    answer,
+  }
+}
+
+// Two elements of G, to be multiplied.
+type Factors = (Element, Element)
+
+// Picks two cosets other than N, and returns their first members and two others. If it can, it
+// picks different cosets, and members whose products differ.
+fn pick_members(quotient: Quotient, edit rng: random.Rng) -> (Factors, Factors) {
+  whole = quotient.whole.group
+  pairs = quotient.lattice.group.pairs().filter(((x, y)) => x != identity and y != identity)
+  (left, right) = pick(edit rng, pairs, ((x, y)) => x != y) else panic("N isn't G")
+  (lefts, rights) = (quotient.members(left), quotient.members(right))
+  first_product = whole.times(lefts[0], rights[0])
+  others = lefts[1..].flat_map(x => rights[1..].map(y => (x, y)))
+  second = pick(edit rng, others, ((x, y)) => whole.times(x, y) != first_product)
+    else panic("N isn't trivial")
+  ((lefts[0], rights[0]), second)
+}
+
+fn multiply_twice(quotient: Quotient, first: Factors, second: Factors) -> Exercise {
+  (whole, factor) = (quotient.whole.group, quotient.lattice.group)
+  (left, right) = (quotient.coset_of[first.0], quotient.coset_of[first.1])
+  coset = factor.times(left, right)
+  Exercise {
+    question: "Multiply {name(factor, left)} by {name(factor, right)} twice, with different members of both, "
+      + "and show that the results share a coset.",
+    answer: [
+      "Take the left factor from {described(quotient, left)}, and the right one from {described(quotient, right)}.",
+      "One choice gives {worked(whole, first.0, first.1)}, and another gives {worked(whole, second.0, second.1)}.",
+      "Both results are in {described(quotient, coset)}, so either way {worked(factor, left, right)}.",
+    ],
   }
 }
 
