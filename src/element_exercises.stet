@@ -55,22 +55,29 @@ pub fn from_cycles(group: Group, x: Element, y: Element) -> List<Text> {
 }
 
 fn order_and_inverse(group: Group, x: Element) -> Exercise {
-  powers = group.powers(x)
-  var listed = List<Text>()
-  for i, power in powers { listed.push("{power_of_x(i + 1)} = {name(group, power)}") }
-
-  order = powers.size
+  order = group.powers(x).size
   Exercise {
     question: "Find the order and the inverse of x = {name(group, x)}{setting(group)}.",
     answer: [
-      "Keep multiplying by x until {name(group, identity)} appears: {listed.join(", ")}.",
-      "So the order is {order}, and the inverse is {power_of_x(order - 1)} = {name(group, group.inverse(x))}.",
+      "Keep multiplying by x until {name(group, identity)} appears: {powers_text(group, x, "x")}.",
+      "So the order is {order}, and the inverse is {power_of("x", order - 1)} = {name(group, group.inverse(x))}.",
     ],
   }
 }
 
-fn power_of_x(exponent: Int) -> Text {
-  if exponent == 1 { "x" } else { "x{raised(exponent)}" }
+// Lists the powers of x up to the identity, with x written as `base`.
+pub fn powers_text(group: Group, x: Element, base: Str) -> Text {
+  var listed = List<Text>()
+  for i, power in group.powers(x) {
+    listed.push("{power_of(base, i + 1)} = {name(group, power)}")
+  }
+
+  listed.join(", ")
+}
+
+fn power_of(base: Str, exponent: Int) -> Text {
+  if exponent == 1 { return base }
+  if base.size == 1 { "{base}{raised(exponent)}" } else { "({base}){raised(exponent)}" }
 }
 
 // The steps in solving left · x · right = target.

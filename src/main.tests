@@ -120,6 +120,25 @@ test "the handout on a quotient is printed, or saved in a file" with scenarios {
   })
 }
 
+test "the four exercises on the quotient come last, and the options work as before" with scenarios {
+  with_tool(() => {
+    command = "(1234) (13) --quotient commutator"
+    (questions, answers) =
+      run_command("{command} --seed 7").stdout.cut_text("<section class=\"answers\">")
+    items = questions.lines().filter(line => line.starts_with("<li>"))
+    last = items.last_items(4)
+    expect last[0].contains("Show that N is normal") and last[1].contains("share a coset")
+    expect last[2].contains("“If x is not in N, then xN has the same order as x.”")
+    expect last[3].contains("“If xN and yN commute, then so do x and y.”")
+    expect answers is not none
+    expect run_command("{command} --seed 7 --no-answers").stdout
+      == "{questions}\n</body>\n</html>\n"
+
+    (above, below) = run_command(command).stdout.cut_text("<h2>Exercises")
+    expect questions.starts_with(above) and below is some(rest) and rest.contains("set 1<")
+  })
+}
+
 test "with both options, the list is that of the quotient" with scenarios {
   with_tool(() => {
     expect run_command("(1234) (12) --quotient H16 --normal") == CommandResult {

@@ -1,11 +1,12 @@
 // Exercises on how a quotient G/N comes from G.
 import random
 import ./conjugacy { conjugate }
-import ./element_exercises { from_cycles }
+import ./element_exercises { from_cycles, powers_text }
 import ./exercises { Exercise, pick }
 import ./group { Element, identity }
 import ./names { generator_name, name, product_text, set_text, worked }
 import ./quotient { Coset, Quotient }
+import ./quotient_counterexamples { Counterexample, Statement }
 
 // There's nothing to ask if N is {e} or G.
 pub fn choose(quotient: Quotient, edit rng: random.Rng) -> List<Exercise> {
@@ -13,7 +14,17 @@ pub fn choose(quotient: Quotient, edit rng: random.Rng) -> List<Exercise> {
   if order == 1 or order == quotient.whole.group.order() { return [] }
 
   (first, second) = pick_members(quotient, edit rng)
-  [show_normal(quotient), multiply_twice(quotient, first, second)]
+  var chosen: List<Exercise> = [show_normal(quotient), multiply_twice(quotient, first, second)]
+  for statement in Statement.all {
+    if quotient_counterexamples.find(quotient, statement, edit rng) is some(example) {
+      chosen.push(Exercise {
+        question: question_about(statement),
+        answer: explain(quotient, example),
+      })
+    }
+  }
+
+  chosen
 }
 
 // A coset has no cycles of its own, so this multiplies the first member of each.
@@ -89,6 +100,32 @@ fn multiply_twice(quotient: Quotient, first: Factors, second: Factors) -> Exerci
       "One choice gives {worked(whole, first.0, first.1)}, and another gives {worked(whole, second.0, second.1)}.",
       "Both results are in {described(quotient, coset)}, so either way {worked(factor, left, right)}.",
     ],
+  }
+}
+
+fn question_about(statement: Statement) -> Text {
+  "Find a counterexample to this statement: “{statement.text}”"
+}
+
+fn explain(quotient: Quotient, example: Counterexample) -> List<Text> {
+  (whole, factor) = (quotient.whole.group, quotient.lattice.group)
+  match example {
+    :other_order(x) => {
+      coset = quotient.coset_of[x]
+      [
+        "Take x = {name(whole, x)}, which isn't in {described(quotient, identity)}.",
+        "In G, {powers_text(whole, x, "x")}, so x has order {whole.powers(x).size}.",
+        "But in G/N, {powers_text(factor, coset, "xN")}, so xN has order {factor.powers(coset).size}.",
+      ]
+    }
+    :not_commuting(x, y) => {
+      (left, right) = (quotient.coset_of[x], quotient.coset_of[y])
+      [
+        "Take x = {name(whole, x)} and y = {name(whole, y)}, so that xN = {name(factor, left)} and yN = {name(factor, right)}.",
+        "The cosets commute: {worked(factor, left, right)} and {worked(factor, right, left)}.",
+        "But xy = {worked(whole, x, y)}, and yx = {worked(whole, y, x)}.",
+      ]
+    }
   }
 }
 

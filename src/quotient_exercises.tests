@@ -60,3 +60,15 @@ test "nothing is asked if N is \{e} or G" {
   var rng = random.new(1)
   expect choose(Quotient(sample_lattice(:s3), each(0, 5)), edit rng).is_empty()
 }
+
+expect explain(square(), :other_order(6)) == [
+  "Take x = a³, which isn't in N = \{e, a²}.",
+  "In G, x = a³, x² = a², x³ = a, x⁴ = e, so x has order 4.",
+  "But in G/N, xN = aN, (xN)² = N, so xN has order 2.",
+]
+
+expect explain(square(), :not_commuting(6, 2)) == [
+  "Take x = a³ and y = b, so that xN = aN and yN = bN.",
+  "The cosets commute: aN · bN = abN and bN · aN = abN.",
+  "But xy = a³ · b = ba, and yx = b · a³ = ab.",
+]
