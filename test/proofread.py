@@ -11,12 +11,15 @@ import random
 import re
 import string
 import subprocess
+import unicodedata
 
 RAISED = str.maketrans("⁰¹²³⁴⁵⁶⁷⁸⁹", "0123456789")
 LOWERED = str.maketrans("0123456789", "₀₁₂₃₄₅₆₇₈₉")
 E = frozenset()
 MM_PER_PIXEL, POINTS_PER_PIXEL = 25.4 / 96, 72 / 96
-SMALLEST_NAMES = [(60, 8), (80, 7), (100, 5)]  # With up to this many subgroups, names print this large.
+# In ems, as DejaVu Serif has them. It's the widest of the page's fonts.
+CHARACTER_WIDTHS = {"G": 0.799, "H": 0.872, "N": 0.875, "/": 0.337, "{": 0.636, "}": 0.636, "e": 0.592}
+CHARACTER_WIDTHS.update(dict.fromkeys("₀₁₂₃₄₅₆₇₈₉", 0.401))
 
 
 def from_cycles(text):
@@ -140,7 +143,7 @@ def kind_of(group):
 def letters(name):
     """Writes out a name's powers and brackets."""
     stack = [[]]
-    for token, power in re.findall("([a-z][₀-₉]*|[()])([⁰¹²³⁴-⁹]*)", name):
+    for token, power in re.findall("([a-z][₀-₉]*|[()N])([⁰¹²³⁴-⁹]*)", name):
         if token == "(":
             stack.append([])
         else:
@@ -154,11 +157,17 @@ def cells(row):
 
 
 class Page:
+    name, identity, setting = "G", "e", ""
+    smallest_names = [(60, 8), (80, 7), (100, 5)]  # With up to this many subgroups, names print this large.
+
     def __init__(self, text, generators):
         self.text = html.unescape(text)
         self.lengths = distances(generators)
         self.group = frozenset(self.lengths)
         self.check_elements(generators)
+        self.check_the_rest()
+
+    def check_the_rest(self):
         self.check_table()
         self.check_subgroups()
         self.check_diagram()
@@ -173,7 +182,7 @@ class Page:
 
     def check_elements(self, generators):
         defined = re.search('id="generators">(.*?)<', self.text)[1].split(", ")
-        by_letter = {d.split(" = ")[0]: from_cycles(d) for d in defined}
+        by_letter = self.by_letter = {d.split(" = ")[0]: from_cycles(d) for d in defined}
         assert list(by_letter.values()) == generators
         alphabet = [letter for letter in string.ascii_lowercase if letter not in "eiloxyz"]
         if len(generators) > len(alphabet):
@@ -207,9 +216,9 @@ class Page:
         self.subgroups = {row[0]: self.set_of(row[2]) for row in rows}
         expected = all_subgroups(self.group)
         assert len(rows) == len(expected) and set(self.subgroups.values()) == expected
-        assert f"G has {len(expected)} subgroup" in self.text
+        assert f"{self.name} has {len(expected)} subgroup" in self.text
         assert [len(h) for h in self.subgroups.values()] == sorted(map(len, expected))
-        assert list(self.subgroups) == ["{e}", *(f"H{lowered(i)}" for i in range(1, len(rows)))][:-1] + ["G"]
+        self.check_labels()
         self.covers = []
         for label, order, _, maximal in rows:
             inside = {name: h for name, h in self.subgroups.items() if h < self.subgroups[label]}
@@ -217,11 +226,15 @@ class Page:
             assert int(order) == len(self.subgroups[label]) and maximal == ", ".join(tops)
             self.covers += [(top, label) for top in tops]
 
+    def check_labels(self):
+        assert list(self.subgroups) == ["{e}", *(f"H{lowered(i)}" for i in range(1, len(self.subgroups)))][:-1] + ["G"]
+
     def check_diagram(self):
-        pattern = r'<rect x="(\d+)" y="(\d+)" width="(\d+)" height="(\d+)".*\n.*>(.+)</text>\n.*>(\d+)</text>'
+        pattern = r'<rect x="(\d+)" y="(\d+)" width="(\d+)" height="(\d+)".*\n.*font-size="(\d+)">(.+)</text>\n.*>(\d+)</text>'
         boxes, tops, bottoms = [], {}, {}
         for *numbers, label, order in re.findall(pattern, self.text):
-            x, y, width, height = map(int, numbers)
+            x, y, width, height, font_size = map(int, numbers)
+            assert font_size * sum(CHARACTER_WIDTHS[character] for character in label) + 4 <= width, label
             assert int(order) == len(self.subgroups[label])
             assert all(y != top or x > right or x + width < left for left, top, right, _ in boxes)
             boxes.append((x, y, x + width, y + height))
@@ -264,7 +277,7 @@ class Page:
         scale = min(1, across / width)
         assert height * scale <= down, "the diagram is too tall for its sheet"
         name_size = int(re.search(r'<text [^>]* font-size="(\d+)"', self.text)[1]) * scale * POINTS_PER_PIXEL
-        assert name_size >= next((size for most, size in SMALLEST_NAMES if len(self.subgroups) <= most), 0)
+        assert name_size >= next((size for most, size in self.smallest_names if len(self.subgroups) <= most), 0)
 
     def normal_list(self):
         """What --normal has to print, given this page's labels, names and order."""
@@ -293,10 +306,10 @@ class Page:
             return {**self.subgroups, **known}[term]
         return functools.reduce(lambda xs, ys: {times(x, y) for x in xs for y in ys}, factors)
 
-    def check_equations(self, text):
+    def check_equations(self, text, given=()):
         """Checks each chain such as xy = a · b = ab. The first to start with x, y, H or K defines it."""
-        known = {}
-        factor = r"(?:\{.*?\}|(?:\([0-9 ]*\))+|[a-zA-Z()⁰¹²³⁴-⁹₀-₉]+)"
+        known = dict(given)
+        factor = r"(?:\{.*?\}|(?:\([0-9 ]*\))+|[a-zA-Z()/⁰¹²³⁴-⁹₀-₉]+)"
         term = f"{factor}(?: · {factor})*"
         for chain in re.findall(f"{term}(?: = {term})+", text):
             first, *rest = chain.split(" = ")
@@ -306,18 +319,21 @@ class Page:
         return known
 
     def check_exercises(self):
-        questions = re.search('<ol class="questions">(.*?)</ol>|too small', self.text, re.S)[1] or ""
+        questions = re.search(f'<ol class="questions">(.*?)</ol>|<p>{self.name} is too small', self.text, re.S)[1] or ""
         answers = re.findall('<li><p class="asked">(.*?)</p>(.*?)</li>', self.text)
         assert [question for question, _ in answers] == re.findall("<li>(.*?)</li>", questions)
+        self.check_answers([(question, re.sub("</?p>", " ", answer)) for question, answer in answers])
+
+    def check_answers(self, answers):
         asked, calculations = [], []
         for question, answer in answers:
-            answer = re.sub("</?p>", " ", answer)
-            if statement := re.fullmatch("Find a counterexample .*“(.*)”", question):
+            assert self.setting in question
+            if statement := re.fullmatch(f"Find a counterexample in {self.name} to .*“(.*)”", question):
                 asked.append(statement[1])
                 assert self.is_refuted(statement[1], answer), (question, answer)
             else:
                 calculations.append(question)
-                assert self.is_solved(question, answer), (question, answer)
+                assert self.is_solved(question.replace(self.setting, ""), answer), (question, answer)
         openings = [opening for opening, has_a_point in self.calculations() if has_a_point]
         assert len(calculations) == len(openings) and all(map(str.startswith, calculations, openings))
         assert asked == [statement for statement, is_true in self.statements() if not is_true]
@@ -342,7 +358,7 @@ class Page:
         if m := re.fullmatch(r"Find the order and the inverse of x = (.+)\.", question):
             self.check_equations(question + answer)
             order, undo = re.search(r"order is (\d+), and the inverse is .* = (.+)\.", answer).groups()
-            steps = re.search(r"until e appears: (.*?)\. ", answer)[1].split(", ")
+            steps = re.search(rf"until {self.identity} appears: (.*?)\. ", answer)[1].split(", ")
             assert [len(letters(step.split(" = ")[0])) for step in steps] == list(range(1, int(order) + 1))
             return int(order) == len(distances([named[m[1]]])) and named[undo] == inverse(named[m[1]])
         if re.fullmatch(r"Solve .* for x\.", question):
@@ -351,7 +367,7 @@ class Page:
             lengths = distances([named[m[1]], named[m[2]]])
             rounds = re.search("This gives (.*); then nothing new", answer)[1].split("; then ")
             label, order = re.search(r"generate (\S+), of order (\d+)", answer).groups()
-            listed = {x: i for i, names in enumerate(["e"] + rounds) for x in self.set_of(names)}
+            listed = {x: i for i, names in enumerate([self.identity] + rounds) for x in self.set_of(names)}
             return listed == lengths and self.subgroups[label] == set(lengths) and int(order) == len(lengths)
         if re.fullmatch("List the left cosets of .*", question):
             h = self.check_equations(question + answer)["H"]
@@ -379,17 +395,18 @@ class Page:
         """Each statement, and whether it's true of this group."""
         group, subgroups = self.group, set(self.subgroups.values())
         normal = {h for h in subgroups if is_normal(h, group)}
+        g, e = self.name, self.identity
         roots = [x for x in group if times(x, x) == E]
         orders = {len(h) for h in subgroups}
         yield "xy = yx for all x and y.", all(times(x, y) == times(y, x) for x in group for y in group)
         yield "If x² = y², then x = y.", len({times(x, x) for x in group}) == len(group)
-        yield "If x² = e and y² = e, then (xy)² = e.", all(times(x, y) in roots for x in roots for y in roots)
+        yield f"If x² = {e} and y² = {e}, then (xy)² = {e}.", all(times(x, y) in roots for x in roots for y in roots)
         yield "The union of two subgroups is a subgroup.", all(h | k in subgroups for h in subgroups for k in subgroups)
         yield "Every subgroup is normal.", normal == subgroups
-        yield "If K is normal in H, and H is normal in G, then K is normal in G.", not any(
+        yield f"If K is normal in H, and H is normal in {g}, then K is normal in {g}.", not any(
             k < h and is_normal(k, h) for k in subgroups - normal for h in normal
         )
-        yield "Every divisor of the order of G is the order of a subgroup.", all(
+        yield f"Every divisor of the order of {g} is the order of a subgroup.", all(
             n in orders for n in range(1, len(group) + 1) if len(group) % n == 0
         )
 
@@ -410,7 +427,7 @@ class Page:
             x, member = (self.elements[name] for name in re.search(r"coset (\S+) · . has \1 · (\S+) =", answer).groups())
             if k is not None:
                 for letter, inner, outer in ("K", k, h), ("H", h, self.group):
-                    shown = re.search(f"{letter} is normal in .: its cosets there are {letter} itself(.*?)\\. ", answer)[1]
+                    shown = re.search(f"{letter} is normal in (?:H|{self.name}): its cosets there are {letter} itself(.*?)\\. ", answer)[1]
                     cosets = [inner, *map(self.set_of, re.findall(r"\{.*?\}", shown))]
                     assert len(cosets) * len(inner) == len(outer) and frozenset().union(*cosets) == outer
             is_chain = k is None or (k < h and is_normal(k, h) and is_normal(h, self.group))
@@ -418,6 +435,113 @@ class Page:
         divisor = int(re.search(r"Take (\d+)", answer)[1])
         orders = sorted({len(h) for h in self.subgroups.values()})
         return len(self.group) % divisor == 0 and divisor not in orders and f"are {str(orders)[1:-1]}, and" in answer
+
+
+class QuotientPage(Page):
+    """The page for G/N. `whole` is G's own page, which has been proofread. A coset is held as a permutation."""
+
+    name, identity, setting = "G/N", "N", " in G/N"
+    smallest_names = [(60, 6), (80, 5), (100, 4)]  # Its boxes are wider.
+
+    def __init__(self, text, whole, label):
+        self.text, self.whole, self.normal = html.unescape(text), whole, whole.subgroups[label]
+        self.image = onto_quotient(whole.group, self.normal)
+        self.group = frozenset(self.image.values())
+        self.check_opening(label)
+        self.check_the_rest()
+
+    def check_opening(self, label):
+        whole, (above, below) = self.whole, self.text.split("<h2>Cosets</h2>")
+        assert f"<h1>A quotient G/N of order {len(self.group)}</h1>" in above
+        for pattern in 'id="generators">.*?<', "<li><b>.*":
+            assert re.findall(pattern, above) == re.findall(pattern, whole.text)
+        assert f'N is the normal subgroup <span id="normal">{label}</span>' in below
+        names = collections.defaultdict(list)
+        for name, x in whole.elements.items():
+            names[self.image[x]].append(name)
+        self.elements = {"N" if members[0] == "e" else f"{members[0]}N": coset for coset, members in names.items()}
+        listed = re.findall(r"<li><b>(.*?)</b> = \{(.*?)\}</li>", below)
+        assert listed == [(name, ", ".join(names[coset])) for name, coset in self.elements.items()]
+        self.cosets = {name: whole.set_of(members) for name, members in listed}
+
+    def check_labels(self):
+        assert list(self.subgroups.items()) == [
+            ("{N}" if h == self.normal != self.whole.group else f"{label}/N", {self.image[x] for x in h})
+            for label, h in self.whole.subgroups.items()
+            if h >= self.normal
+        ]
+
+    def check_answers(self, answers):
+        whole, image = self.whole, self.image
+        checks = [
+            ("Show that N is normal", True, self.shows_normal),
+            ("Multiply", True, self.multiplies_twice),
+            ("“If x is not in N, then xN has the same order as x.”", any(map(self.changes_order, whole.group)), self.refutes_orders),
+            ("“If xN and yN commute, then so do x and y.”", any(self.only_cosets_commute(x, y) for x in image for y in image), self.refutes_commuting),
+        ]
+        checks = [(words, check) for words, is_asked, check in checks if is_asked and 1 < len(self.group) < len(whole.group)]
+        usual_count = len(answers) - len(checks)
+        super().check_answers(answers[:usual_count])
+        for (question, answer), (words, check) in zip(answers[usual_count:], checks, strict=True):
+            assert words in question and check(question, answer), (question, answer)
+
+    def changes_order(self, x):
+        return x not in self.normal and len(distances([x])) != len(distances([self.image[x]]))
+
+    def only_cosets_commute(self, x, y):
+        return times(self.image[x], self.image[y]) == times(self.image[y], self.image[x]) and times(x, y) != times(y, x)
+
+    def check_in_whole(self, text):
+        """Checks equations in G, where a coset is the set of its members."""
+        return self.whole.check_equations(text, {**{letter: {x} for letter, x in self.whole.by_letter.items()}, **self.cosets})
+
+    def is_solved(self, question, answer):
+        if not (m := re.fullmatch("Work out (.+) · (.+) from the cycles.*", question)):
+            return super().is_solved(question, answer)
+        self.check_in_whole(answer)
+        x, y, result, coset = re.fullmatch(
+            rf" Take (\S+) from {re.escape(m[1])}, and (\S+) from {re.escape(m[2])}\..* = (\S+)\.  That is in (\S+) = .*", answer
+        ).groups()
+        named, in_whole = self.whole.elements, answer[: answer.index("That is in")]
+        return (
+            self.whole.is_solved(f"Work out {x} · {y} from the cycles", in_whole)
+            and all(named[member] in self.cosets[name] for member, name in [(x, m[1]), (y, m[2]), (result, coset)])
+            and answer.endswith(f"so {m[1]} · {m[2]} = {coset}. ")
+        )
+
+    def shows_normal(self, _question, answer):
+        self.check_in_whole(answer)
+        whole = self.whole
+        steps = [(x, whole.elements[h], whole.elements[undo]) for x, h, undo in re.findall(r"(\S+) · (\S+) · (\S+) = ", answer)]
+        members = [h for h in whole.elements.values() if h in self.normal]
+        inverses = [(x, whole.elements[undo]) for x, undo in re.findall(r"inverse of (\S+) is (\S+),", answer)]
+        return inverses == [(letter, inverse(x)) for letter, x in whole.by_letter.items()] and steps == [
+            (letter, h, undo) for letter, undo in inverses for h in members
+        ]
+
+    def multiplies_twice(self, question, answer):
+        self.check_in_whole(answer)
+        left, right = re.match(r"Multiply (\S+) by (\S+) twice", question).groups()
+        shared_coset = re.search(r"Both results are in (\S+) = ", answer)[1]
+        first, second = ([self.whole.elements[name] for name in names] for names in re.findall(r"gives (\S+) · (\S+) = (\S+)[,.]", answer))
+        return (
+            "N" not in (left, right)
+            and (left != right or len(self.group) == 2)
+            and first[0] != second[0]
+            and first[1] != second[1]
+            and all({x, y} <= self.cosets[name] for x, y, name in zip(first, second, [left, right, shared_coset]))
+        )
+
+    def refutes_orders(self, _question, answer):
+        [x] = self.check_in_whole(answer)["x"]
+        orders = [len(distances([x])), len(distances([self.image[x]]))]
+        shown = re.findall(r"n G(?:/N)?, (.*?), so xN? has order (\d+)", answer)
+        return self.changes_order(x) and [(len(powers.split(", ")), int(order)) for powers, order in shown] == [(n, n) for n in orders]
+
+    def refutes_commuting(self, _question, answer):
+        known = self.check_in_whole(answer)
+        left, right = re.search(r"xN = (\S+) and yN = (\S+)\.", answer).groups()
+        return self.only_cosets_commute(*known["x"], *known["y"]) and f"{left} · {right} = " in answer and f"{right} · {left} = " in answer
 
 
 def respelled(cycles, rng):
@@ -442,6 +566,31 @@ def output_of(command):
     return done.stdout
 
 
+def proofread_quotient(command, whole, label, typed):
+    command, subgroup = [*command, "--quotient", typed], whole.subgroups[label]
+    if is_normal(subgroup, whole.group):
+        page = QuotientPage(output_of(command), whole, label)
+        assert output_of([*command, "--normal"]) == page.normal_list()
+    else:
+        refused = run(command)
+        assert (refused.returncode, refused.stdout) == (4, "") and f"{label} is not normal" in refused.stderr
+        h, x, outside = (whole.elements[name] for name in re.search(r"h = (\S+), .* x = (\S+), .* = (\S+) is outside", refused.stderr).groups())
+        assert h in subgroup and conjugate(x, h) == outside and outside not in subgroup
+
+
+def choose_subgroups(whole, rng, is_thorough):
+    """Labels to try, and how to type each: a normal subgroup, one that isn't, and if it's thorough, the special ones."""
+    labels = {h: label for label, h in whole.subgroups.items()}
+    normal = [label for h, label in labels.items() if is_normal(h, whole.group)]
+    others = [label for label in whole.subgroups if label not in normal]
+    for label in [rng.choice(normal[1:-1] or normal)] + rng.sample(others, min(1, len(others))):
+        yield label, rng.choice([label, unicodedata.normalize("NFKC", label).strip("{}")])
+    if is_thorough:
+        yield from ((label, label) for label in (normal[0], normal[-1]))
+        yield labels[center(whole.group)], rng.choice(["centre", "center"])
+        yield labels[commutator_subgroup(whole.group)], "commutator"
+
+
 def proofread(arguments, seed):
     rng = random.Random(seed)
     command = [os.environ["PROGRAM"], "--seed", str(seed), *(respelled(argument, rng) for argument in arguments)]
@@ -452,6 +601,8 @@ def proofread(arguments, seed):
     else:
         page = Page(output_of(command), generators)
         assert output_of([*command, "--normal"]) == page.normal_list()
+        for label, typed in choose_subgroups(page, rng, is_thorough=arguments in CASES):
+            proofread_quotient(command, page, label, typed)
     forget_products()
 
 
