@@ -123,7 +123,9 @@ fn column_parts(labels: [Text], page_width: Int) -> List<List<Element>> {
   claim result.flat_map(part => part) == range_list(0, labels.size)
   claim every part in result { part.size > 0 }
 
-  longest = labels.map(label => label.char_count()).max() else panic("a group isn't empty")
+  // A coset's N is much wider than the other characters, so it counts twice.
+  sizes = labels.map(label => label.char_count() + label.count("N"))
+  longest = sizes.max() else panic("a group isn't empty")
   column_width = max(longest, 3) + 2
   most_columns = max(page_width / column_width - 1, 1)
   part_size = labels.size.ceil_div(labels.size.ceil_div(most_columns))

@@ -82,3 +82,11 @@ test "G/G has no exercises, and says so" {
   text = quotient_page(:s3, 5)
   expect text.contains("G/N is too small to ask about.") and not text.contains("Worked answers")
 }
+
+// In one part, this table would be 188 mm wide in DejaVu Serif, and the page has room for 180.
+test "a quotient's table leaves room for the N in each name" {
+  written = "(); (21 61 99 63)(14 60 58 7)(44 30); (14 60 61)(58 7 63)(44 30); (14 61 60)(58 63 7)"
+  quotient = Quotient(Lattice(group.generate(samples.parse_all(written))), 9)
+  text = quotient_handout(quotient, Edition { seed: 1, has_answers: true }).into_text()
+  expect text.contains("The columns are split into 2 parts.")
+}
