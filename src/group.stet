@@ -14,12 +14,36 @@ pub type Group {
   pub readonly first_members: List<Element>?,
   pub readonly products: List<List<Element>>,
 }
+  claim is_table(@products) and obeys_laws(@products)
+
   // In G, each entry of the table is the true product of its row and its column.
-  claim if @first_members is none {
-    @products.size == @expansion.elements.size and every x, row in @products {
-      row.size == @products.size and are_products(@expansion.elements, x, row)
-    }
+  claim if @first_members is none { is_true_table(@expansion.elements, @products) }
+
+pub spec fn is_table(products: [List<Int>]) -> Bool {
+  products.size >= 1 and every row in products {
+    row.size == products.size and every z in row { 0 <= z < products.size }
   }
+}
+
+// The identity changes nothing, products are associative, and a factor cancels on either side.
+pub spec fn obeys_laws(products: [List<Int>]) -> Bool {
+  opaque
+  order = products.size
+  is_table(products)
+    and (every x in 0..order { products[identity][x] == x and products[x][identity] == x })
+    and (every x in 0..order, y in 0..order, z in 0..order {
+      products[products[x][y]][z] == products[x][products[y][z]]
+    })
+    and (every x in 0..order, y in 0..order, z in 0..order {
+      y == z or (products[x][y] != products[x][z] and products[y][x] != products[z][x])
+    })
+}
+
+pub spec fn is_true_table(elements: [Permutation], products: [List<Int>]) -> Bool {
+  opaque
+  products.size == elements.size
+    and every x, row in products { row.size == products.size and are_products(elements, x, row) }
+}
 
 spec fn are_products(elements: [Permutation], x: Int, row: [Int]) -> Bool {
   0 <= x < elements.size and row.size <= elements.size and every y, z in row {
@@ -29,7 +53,10 @@ spec fn are_products(elements: [Permutation], x: Int, row: [Int]) -> Bool {
 
 pub fn generate(generators: [Permutation]) -> Group {
   claim terminates
-  claim if succeeds { identical(result.expansion.generators, generators) }
+  claim if succeeds {
+    identical(result.expansion.generators, generators) and not result.is_quotient()
+  }
+
   claim if fails { makes_over_sixty(generators) }
 
   expanded = expand(generators)
@@ -43,12 +70,41 @@ pub fn generate(generators: [Permutation]) -> Group {
     products.push(table_row(expanded, x))
   }
 
+  proof laws.hold_of_permutations(expanded, products)
   Group { expansion: expanded, first_members: none, products }
+}
+
+// Whether `coset_of` sorts the elements into sets with these first members, the identity's first,
+// and putting those members in place of a product's factors never moves it to another set.
+pub spec fn is_congruence(group: Group, firsts: [Element], coset_of: [Element]) -> Bool {
+  coset_of.size == group.products.size
+    and coset_of[identity] == identity
+    and (every coset in coset_of { 0 <= coset < firsts.size })
+    and (every coset, x in firsts { group.has(x) and coset_of[x] == coset })
+    and every x in 0..coset_of.size, y in 0..coset_of.size {
+      coset_of[group.products[x][y]]
+        == coset_of[group.products[firsts[coset_of[x]]][firsts[coset_of[y]]]]
+    }
+}
+
+// Whether, whichever members are multiplied, the result is in the coset that `products` gives.
+pub spec fn multiplies_cosets(group: Group, coset_of: [Element], products: [List<Int>]) -> Bool {
+  is_table(products)
+    and coset_of.size == group.products.size
+    and (every coset in coset_of { 0 <= coset < products.size })
+    and every x in 0..coset_of.size, y in 0..coset_of.size {
+      coset_of[group.products[x][y]] == products[coset_of[x]][coset_of[y]]
+    }
 }
 
 // Multiplies cosets by their first members. `coset_of` says which coset each element is in.
 pub fn Group.quotient(self, firsts: [Element], coset_of: [Element]) -> Group {
+  proved require not @is_quotient() and is_congruence(self, firsts, coset_of)
+  claim result.first_members is some(kept) and kept == firsts
+  claim result.products.size == firsts.size and multiplies_cosets(self, coset_of, result.products)
+
   products = firsts.map(x => firsts.map(y => coset_of[@times(x, y)]))
+  proof laws.hold_of_cosets(self, firsts, coset_of, products)
   Group { expansion: @expansion, first_members: copy firsts, products }
 }
 
@@ -146,7 +202,7 @@ pub fn Group.permutation(self, x: Element) -> read Permutation {
 
 // The element of G that's the generator at this position.
 pub fn Group.generator(self, position: Int) -> Element {
-  require 0 <= position < @expansion.generators.size
+  require not @is_quotient() and 0 <= position < @expansion.generators.size
 
   @expansion.times_word(identity, [position])
 }
@@ -159,11 +215,10 @@ pub proof fn each_row_has_each_element_once(group: Group, x: Element) {
   claim is_rearrangement(group.products[x], group.order())
 
   spec row = group.products[x]
-  spec elements = group.expansion.elements
   prove every y in 0..row.size {
     every z in 0..row.size { y == z or row[y] != row[z] }
   } by {
-    permutation.cancels(elements[row[y]], elements[y], elements[z], elements[x])
+    laws.cancels(group, x, y, z)
   }
 
   fills_the_range(row)
@@ -174,11 +229,10 @@ pub proof fn each_column_has_each_element_once(group: Group, y: Element) {
   claim is_rearrangement(group.products.map(row => row[y]), group.order())
 
   spec column = group.products.map(row => row[y])
-  spec elements = group.expansion.elements
   prove every x in 0..column.size {
     every z in 0..column.size { x == z or column[x] != column[z] }
   } by {
-    permutation.cancels(elements[column[x]], elements[x], elements[z], elements[y])
+    laws.cancels(group, y, x, z)
   }
 
   fills_the_range(column)

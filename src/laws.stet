@@ -1,35 +1,87 @@
 // The group laws, proved of the table. The proofs about worked answers start from these.
-import ./group { Element, Group, identity }
-import ./permutation { is_same }
+import ./expansion { Expansion }
+import ./group { Element, Group, identity, is_table, is_true_table, multiplies_cosets, obeys_laws }
+import ./permutation { is_product, is_same }
+
+pub proof fn hold_of_permutations(expansion: Expansion, products: [List<Element>]) {
+  require is_true_table(expansion.elements, products)
+  claim is_table(products) and obeys_laws(products)
+
+  spec elements = expansion.elements
+  spec order = products.size
+  prove is_table(products)
+  prove every x in 0..order { products[identity][x] == x and products[x][identity] == x } by {
+    prove is_same(elements[products[identity][x]], elements[x])
+    prove is_same(elements[products[x][identity]], elements[x])
+  }
+
+  prove every x in 0..order, y in 0..order, z in 0..order {
+    products[products[x][y]][z] == products[x][products[y][z]]
+  } by {
+    spec xy = products[x][y]
+    spec yz = products[y][z]
+    prove is_product(elements[xy], elements[x], elements[y])
+    prove is_product(elements[yz], elements[y], elements[z])
+    prove is_product(elements[products[xy][z]], elements[xy], elements[z])
+    prove is_product(elements[products[x][yz]], elements[x], elements[yz])
+    prove is_same(elements[products[xy][z]], elements[products[x][yz]])
+  }
+
+  prove every x in 0..order, y in 0..order, z in 0..order {
+    y == z or (products[x][y] != products[x][z] and products[y][x] != products[z][x])
+  } by {
+    permutation.cancels(elements[products[x][y]], elements[y], elements[z], elements[x])
+    permutation.cancels(elements[products[y][x]], elements[y], elements[z], elements[x])
+  }
+}
+
+// Each law carries over from the members of the cosets.
+pub proof fn hold_of_cosets(
+  group: Group,
+  firsts: [Element],
+  coset_of: [Element],
+  products: [List<Element>],
+) {
+  require multiplies_cosets(group, coset_of, products) and coset_of[identity] == identity
+  require firsts.size == products.size
+  require every coset, x in firsts { group.has(x) and coset_of[x] == coset }
+  claim obeys_laws(products)
+
+  spec order = products.size
+  prove every x in 0..order { products[identity][x] == x and products[x][identity] == x } by {
+    identity_changes_nothing(group, firsts[x])
+  }
+
+  prove every x in 0..order, y in 0..order, z in 0..order {
+    products[products[x][y]][z] == products[x][products[y][z]]
+  } by {
+    associative(group, firsts[x], firsts[y], firsts[z])
+  }
+
+  prove every x in 0..order, y in 0..order, z in 0..order {
+    y == z or (products[x][y] != products[x][z] and products[y][x] != products[z][x])
+  } by {
+    spec undo = coset_of[group.inverse(firsts[x])]
+    prove products[undo][x] == identity and products[x][undo] == identity
+    prove products[undo][products[x][y]] == y and products[undo][products[x][z]] == z
+    prove products[products[y][x]][undo] == y and products[products[z][x]][undo] == z
+  }
+}
 
 pub proof fn associative(group: Group, x: Element, y: Element, z: Element) {
   require group.has(x) and group.has(y) and group.has(z)
   claim group.times(group.times(x, y), z) == group.times(x, group.times(y, z))
-
-  spec elements = group.expansion.elements
-  prove is_same(
-    elements[group.times(group.times(x, y), z)],
-    elements[group.times(x, group.times(y, z))],
-  )
 }
 
 pub proof fn identity_changes_nothing(group: Group, x: Element) {
   require group.has(x)
   claim group.times(identity, x) == x and group.times(x, identity) == x
-
-  spec elements = group.expansion.elements
-  prove is_same(elements[group.times(identity, x)], elements[x])
-  prove is_same(elements[group.times(x, identity)], elements[x])
 }
 
 pub proof fn cancels(group: Group, x: Element, y: Element, z: Element) {
   require group.has(x) and group.has(y) and group.has(z)
   claim if group.times(x, y) == group.times(x, z) { y == z }
   claim if group.times(y, x) == group.times(z, x) { y == z }
-
-  spec elements = group.expansion.elements
-  permutation.cancels(elements[group.times(x, y)], elements[y], elements[z], elements[x])
-  permutation.cancels(elements[group.times(y, x)], elements[y], elements[z], elements[x])
 }
 
 pub proof fn inverse_works_on_both_sides(group: Group, x: Element, y: Element) {

@@ -1,36 +1,118 @@
 // A group's normal subgroups, and the two that have names of their own.
-import ./cosets { is_normal_in, normality_failure }
-import ./group { Element, Group }
+import ./conjugacy { conjugate, conjugates_to }
+import ./cosets { is_in_right_coset, normality_failure }
+import ./group { Element, Group, identity }
 import ./lattice { Lattice, SubgroupId }
+import ./laws
 import ./names { lowered }
-import ./subgroups { closure }
+import ./subgroups { Subset, closure, is_increasing, is_subgroup, is_subset }
+
+// Whether h is in the subset, but xhx⁻¹ isn't.
+pub spec fn escapes(group: Group, subset: [Bool], x: Element, h: Element) -> Bool {
+  subset.size == group.products.size
+    and group.has(x)
+    and group.has(h)
+    and subset[h]
+    and not subset[conjugate(group, x, h)]
+}
+
+pub spec fn is_normal_subgroup(group: Group, subset: [Bool]) -> Bool {
+  opaque
+  is_subgroup(group, subset)
+    and every x in 0..subset.size, h in 0..subset.size { not escapes(group, subset, x, h) }
+}
 
 // Returns an x and a member h for which xhx⁻¹ is outside the subgroup, or none if it's normal.
 pub fn escaping_conjugate(lattice: Lattice, id: SubgroupId) -> (Element, Element)? {
-  everything = List.filled(lattice.group.order(), true)
-  normality_failure(lattice.group, lattice.subgroups[id], everything)
+  require 0 <= id < lattice.subgroups.size
+  claim if result is some((x, h)) { escapes(lattice.group, lattice.subgroups[id], x, h) }
+  claim (result is none) == is_normal_subgroup(lattice.group, lattice.subgroups[id])
+
+  (group, subset) = (lattice.group, lattice.subgroups[id])
+  prove every x in 0..subset.size, h in 0..subset.size {
+    is_in_right_coset(group, subset, x, h) == subset[conjugate(group, x, h)]
+  } by {
+    prove every k in 0..subset.size {
+      if conjugates_to(group, x, h, k) { k == conjugate(group, x, h) }
+    } by {
+      laws.cancels(group, x, k, conjugate(group, x, h))
+    }
+  }
+
+  normality_failure(group, subset, List.filled(group.order(), true))
 }
 
 // In the lattice's order.
 pub fn find_all(lattice: Lattice) -> List<SubgroupId> {
-  lattice.ids().filter(id => escaping_conjugate(lattice, id) is none)
+  // The list has every normal subgroup once, and nothing else.
+  claim is_increasing(result) and every id in result { 0 <= id < lattice.subgroups.size }
+  claim result.all_distinct(id => lattice.subgroups[id])
+  claim every subset: Subset {
+    result.any(id => lattice.subgroups[id] == subset) == is_normal_subgroup(lattice.group, subset)
+  }
+
+  ids = lattice.ids().filter(id => escaping_conjugate(lattice, id) is none)
+  prove every id, subset in lattice.subgroups {
+    ids.has(id) == is_normal_subgroup(lattice.group, subset)
+  }
+
+  prove every subset: Subset {
+    if is_normal_subgroup(lattice.group, subset) { lattice.subgroups.has(subset) }
+  }
+
+  ids
 }
 
 // The elements that commute with every other.
 pub fn center(lattice: Lattice) -> SubgroupId {
+  claim 0 <= result < lattice.subgroups.size
+  claim every x, is_member in lattice.subgroups[result] {
+    is_member == every y in 0..lattice.group.order() { lattice.group.commute(x, y) }
+  }
+
   group = lattice.group
-  lattice.id_of(group.elements().filter(x => group.elements().all(y => group.commute(x, y))))
+  central = group.elements().filter(x => group.elements().all(y => group.commute(x, y)))
+  prove every y in 0..group.order() { group.commute(identity, y) } by {
+    laws.identity_changes_nothing(group, y)
+  }
+
+  prove every x in central, z in central, y in 0..group.order() {
+    group.commute(group.times(x, z), y)
+  } by {
+    laws.associative(group, x, z, y)
+    laws.associative(group, x, y, z)
+    laws.associative(group, y, x, z)
+  }
+
+  lattice.id_of(central)
 }
 
 // The subgroup that's generated by every xyx⁻¹y⁻¹.
 pub fn commutator_subgroup(lattice: Lattice) -> SubgroupId {
+  claim 0 <= result < lattice.subgroups.size
+  claim has_commutators(lattice.group, lattice.subgroups[result])
+  claim every other in lattice.subgroups {
+    if has_commutators(lattice.group, other) { is_subset(lattice.subgroups[result], other) }
+  }
+
   group = lattice.group
   commutators = group.pairs().map(((x, y)) => commutator(group, x, y))
   generated = closure(group, group.elements().map(z => commutators.has(z)))
   lattice.id_of(subgroups.members(generated))
 }
 
+spec fn has_commutators(group: Group, subset: [Bool]) -> Bool {
+  subset.size == group.products.size
+    and every x in 0..subset.size, y in 0..subset.size { subset[commutator(group, x, y)] }
+}
+
 fn commutator(group: Group, x: Element, y: Element) -> Element {
+  require 0 <= x < group.order() and 0 <= y < group.order()
+  claim never panics
+  claim group.has(result) and group.times(group.times(result, y), x) == group.times(x, y)
+
+  proof laws.undoes(group, group.inverse(y), y, group.times(group.times(x, y), group.inverse(x)))
+  proof laws.undoes(group, group.inverse(x), x, group.times(x, y))
   group.times(group.times(group.times(x, y), group.inverse(x)), group.inverse(y))
 }
 

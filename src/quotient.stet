@@ -1,8 +1,13 @@
 // The quotient G/N of a group by a normal subgroup.
-import ./cosets { left_coset, representatives }
-import ./group { Element, Group }
+part proofs/quotient
+
+import ./conjugacy
+import ./cosets { is_left_multiple, is_transversal, left_coset, representatives }
+import ./group { Element, Group, identity, is_congruence, multiplies_cosets }
 import ./lattice { Lattice, SubgroupId }
-import ./normal
+import ./laws
+import ./normal { escapes, is_normal_subgroup }
+import ./subgroups { are_members, is_increasing, is_subgroup, lists_subgroup }
 
 // An element of G/N.
 pub type Coset = Element
@@ -16,32 +21,93 @@ pub type Quotient {
   // G/N and its subgroups.
   pub readonly lattice: Lattice,
 }
+  claim not @whole.group.is_quotient() and 0 <= @normal < @whole.subgroups.size
+  claim is_normal_subgroup(@whole.group, @whole.subgroups[@normal])
+  claim are_cosets(@whole.group, @whole.members(@normal), @coset_of)
+
+  // Whichever members are multiplied, the result is in the coset that the table gives.
+  claim multiplies_cosets(@whole.group, @coset_of, @lattice.group.products)
+
+  // Each element of G/N is named after one of its own members, so none is empty.
+  claim @lattice.group.first_members is some(firsts)
+    and firsts.size == @lattice.group.order()
+    and every coset, x in firsts { @whole.group.has(x) and @coset_of[x] == coset }
+
+  // Each subgroup has the number of the subgroup of G that its cosets make up.
+  claim @lattice.numbers.size == @lattice.subgroups.size
+  claim every id, number in @lattice.numbers {
+    is_union(@whole, number, @coset_of, @lattice.subgroups[id])
+  }
+
+// Whether x and y are given the same coset just when y is in xN.
+spec fn are_cosets(group: Group, members: [Element], coset_of: [Coset]) -> Bool {
+  opaque
+  coset_of.size == group.products.size and every x in 0..coset_of.size, y in 0..coset_of.size {
+    (coset_of[x] == coset_of[y]) == is_left_multiple(group, x, members, y)
+  }
+}
+
+// Whether this subgroup of G has just the members of the cosets in the subset.
+spec fn is_union(whole: Lattice, id: SubgroupId, coset_of: [Coset], subset: [Bool]) -> Bool {
+  0 <= id < whole.subgroups.size
+    and whole.subgroups[id].size == coset_of.size
+    and every x, coset in coset_of {
+      0 <= coset < subset.size and whole.subgroups[id][x] == subset[coset]
+    }
+}
 
 // h is in the subgroup, but xhx⁻¹ isn't.
 pub data NotNormal { x: Element, h: Element }
 
 pub fn Quotient.new(whole: Lattice, id: SubgroupId) -> Quotient {
+  require not whole.group.is_quotient() and 0 <= id < whole.subgroups.size
+  claim succeeds == is_normal_subgroup(whole.group, whole.subgroups[id])
+  claim if succeeds { identical(result.whole, whole) and result.normal == id }
+  claim if fails NotNormal { x, h } { escapes(whole.group, whole.subgroups[id], x, h) }
+
   if normal.escaping_conjugate(whole, id) is some((x, h)) { fail NotNormal { x, h } }
 
   (group, members) = (whole.group, whole.members(id))
   firsts = representatives(group, members, group.elements())
   coset_of = group.elements().map(x => find_coset(group, members, firsts, x))
+  proof sorts_into_cosets(group, members, firsts, coset_of)
+  proof cosets_can_be_multiplied(group, whole.subgroups[id], members, firsts, coset_of)
   var lattice = Lattice(group.quotient(firsts, coset_of))
-  lattice.renumber(lattice.subgroups.map(subset => union_id(whole, coset_of, subset)))
+  numbers = lattice.subgroups.map(subset => union_id(whole, coset_of, lattice.group, subset))
+  lattice.renumber(numbers)
   Quotient { whole, normal: id, coset_of, lattice }
 }
 
 fn find_coset(group: Group, members: [Element], firsts: [Element], x: Element) -> Coset {
+  proved require lists_subgroup(group, members) and group.has(x)
+  proved require is_transversal(group, members, group.elements(), firsts)
+  claim 0 <= result < firsts.size and is_left_multiple(group, firsts[result], members, x)
+
   firsts.find_where(first => left_coset(group, first, members).has(x))
     else panic("the cosets cover the group")
 }
 
-// The subgroup of G that's made up of the cosets in a subgroup of G/N.
-fn union_id(whole: Lattice, coset_of: [Coset], subset: [Bool]) -> SubgroupId {
-  whole.id_of(whole.group.elements().filter(x => subset[coset_of[x]]))
+// The subgroup of G that's made up of the cosets in a subgroup of `factor`, which is G/N.
+fn union_id(whole: Lattice, coset_of: [Coset], factor: Group, subset: [Bool]) -> SubgroupId {
+  proved require multiplies_cosets(whole.group, coset_of, factor.products)
+  proved require coset_of[identity] == identity and is_subgroup(factor, subset)
+  claim never panics
+  claim is_union(whole, result, coset_of, subset)
+
+  union = whole.group.elements().filter(x => subset[coset_of[x]])
+  prove every x: Element { union.has(x) == (whole.group.has(x) and subset[coset_of[x]]) }
+  prove every x in union, y in union { subset[coset_of[whole.group.products[x][y]]] }
+  whole.id_of(union)
 }
 
 // In G's order.
 pub fn Quotient.members(self, coset: Coset) -> List<Element> {
+  // So each element of G is in exactly one coset, and is listed there once.
+  claim every x: Element {
+    result.has(x) == (@whole.group.has(x) and @coset_of[x] == coset)
+  }
+
+  claim is_increasing(result)
+
   @whole.group.elements().filter(x => @coset_of[x] == coset)
 }

@@ -1,7 +1,7 @@
 part of cosets
 
 // If y is in xH, then yH = xH.
-proof fn same_coset(group: Group, x: Element, members: [Element], y: Element) {
+pub proof fn same_coset(group: Group, x: Element, members: [Element], y: Element) {
   require lists_subgroup(group, members) and is_left_multiple(group, x, members, y)
   claim is_left_multiple(group, y, members, x)
   claim every z: Element {
