@@ -3,7 +3,7 @@ import random
 import ./cosets { is_in_right_coset, is_normal_in, normality_failure }
 import ./group { Element, Group, identity }
 import ./lattice { Lattice, SubgroupId, is_strictly_inside }
-import ./names { group_name, name }
+import ./names { group_name, identity_name }
 import ./subgroups { Subset, escaping_pair, is_subgroup, is_subset }
 
 pub type Statement =
@@ -16,7 +16,7 @@ pub type Statement =
   | lagrange_has_a_converse
 
 pub fn Statement.text(self, group: Group) -> Text {
-  (g, e) = (group_name(group), name(group, identity))
+  (g, e) = (group_name(group), identity_name(group))
   match self {
     :commutative => "xy = yx for all x and y."
     :square_roots_are_unique => "If x² = y², then x = y."

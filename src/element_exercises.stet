@@ -3,7 +3,7 @@ import random
 import ./exercises { Exercise, pick }
 import ./group { Element, Group, identity }
 import ./laws
-import ./names { name, product_text, raised, setting }
+import ./names { identity_name, name, product_text, raised, setting }
 import ./notation { cycle_text }
 
 pub fn choose(
@@ -59,7 +59,7 @@ fn order_and_inverse(group: Group, x: Element) -> Exercise {
   Exercise {
     question: "Find the order and the inverse of x = {name(group, x)}{setting(group)}.",
     answer: [
-      "Keep multiplying by x until {name(group, identity)} appears: {powers_text(group, x, "x")}.",
+      "Keep multiplying by x until {identity_name(group)} appears: {powers_text(group, x, "x")}.",
       "So the order is {order}, and the inverse is {power_of("x", order - 1)} = {name(group, group.inverse(x))}.",
     ],
   }
@@ -111,8 +111,8 @@ fn equation(group: Group, left: Element, right: Element, target: Element) -> Exe
   Exercise {
     question: "Solve {name(group, left)} · x · {name(group, right)} = {name(group, target)} for x{setting(group)}.",
     answer: [
-      "The table gives the inverses: {product_text(group, [undo_left, left])} = {name(group, identity)} and "
-        + "{product_text(group, [right, undo_right])} = {name(group, identity)}.",
+      "The table gives the inverses: {product_text(group, [undo_left, left])} = {identity_name(group)} and "
+        + "{product_text(group, [right, undo_right])} = {identity_name(group)}.",
       "Multiply both sides by {name(group, undo_left)} on the left, and by {name(group, undo_right)} on the right.",
       "So x = {product_text(group, [undo_left, target, undo_right])} = "
         + "{product_text(group, [halfway, undo_right])} = {name(group, solution)}.",

@@ -20,6 +20,10 @@ pub fn group_name(group: Group) -> Text {
   if group.is_quotient() { "G/N" } else { "G" }
 }
 
+pub fn identity_name(group: Group) -> Text {
+  if group.is_quotient() { "N" } else { "e" }
+}
+
 // Says where a question is set. It goes without saying on a page that has only G.
 pub fn setting(group: Group) -> Text {
   if group.is_quotient() { " in G/N" } else { "" }

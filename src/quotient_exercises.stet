@@ -6,7 +6,7 @@ import ./exercises { Exercise, pick }
 import ./group { Element, identity }
 import ./names { generator_name, name, product_text, set_text, worked }
 import ./quotient { Coset, Quotient }
-import ./quotient_counterexamples { Counterexample, Statement }
+import ./quotient_counterexamples { Counterexample, Statement, is_genuine, is_true_of }
 
 // There's nothing to ask if N is {e} or G.
 pub fn choose(quotient: Quotient, edit rng: random.Rng) -> List<Exercise> {
@@ -14,17 +14,8 @@ pub fn choose(quotient: Quotient, edit rng: random.Rng) -> List<Exercise> {
   if order == 1 or order == quotient.whole.group.order() { return [] }
 
   (first, second) = pick_members(quotient, edit rng)
-  var chosen: List<Exercise> = [show_normal(quotient), multiply_twice(quotient, first, second)]
-  for statement in Statement.all {
-    if quotient_counterexamples.find(quotient, statement, edit rng) is some(example) {
-      chosen.push(Exercise {
-        question: question_about(statement),
-        answer: explain(quotient, example),
-      })
-    }
-  }
-
-  chosen
+  [show_normal(quotient), multiply_twice(quotient, first, second)]
+    + ask_for_counterexamples(quotient, edit rng)
 }
 
 // A coset has no cycles of its own, so this multiplies the first member of each.
@@ -103,11 +94,34 @@ fn multiply_twice(quotient: Quotient, first: Factors, second: Factors) -> Exerci
   }
 }
 
+fn ask_for_counterexamples(quotient: Quotient, edit rng: random.Rng) -> List<Exercise> {
+  // A counterexample is asked for whenever there is one, and never to a statement that's true.
+  claim result.map(exercise => exercise.question)
+    == Statement.all.filter(statement => not is_true_of(quotient, statement)).map(question_about)
+
+  var chosen = List<Exercise>()
+  for done, statement in Statement.all {
+    invariant chosen.map(exercise => exercise.question)
+      == Statement.all[..done].filter(each => not is_true_of(quotient, each)).map(question_about)
+
+    if quotient_counterexamples.find(quotient, statement, edit rng) is some(example) {
+      chosen.push(Exercise {
+        question: question_about(statement),
+        answer: explain(quotient, example),
+      })
+    }
+  }
+
+  chosen
+}
+
 fn question_about(statement: Statement) -> Text {
   "Find a counterexample to this statement: “{statement.text}”"
 }
 
 fn explain(quotient: Quotient, example: Counterexample) -> List<Text> {
+  proved require is_genuine(quotient, example)
+
   (whole, factor) = (quotient.whole.group, quotient.lattice.group)
   match example {
     :other_order(x) => {

@@ -6,7 +6,7 @@ import ./exercises { Exercise, pick }
 import ./generation { rounds }
 import ./group { Element, Group, identity }
 import ./lattice { Lattice, SubgroupId }
-import ./names { group_name, list_text, name, set_text, setting }
+import ./names { group_name, identity_name, list_text, name, set_text, setting }
 
 // More cosets than this are tedious to write out.
 const most_cosets = 6
@@ -46,7 +46,7 @@ fn generated_subgroup(lattice: Lattice, x: Element, y: Element) -> Exercise {
   Exercise {
     question: "Which subgroup do {both} generate{setting(group)}?",
     answer: [
-      "Start from {name(group, identity)}, and multiply each new element on the right by {both}.",
+      "Start from {identity_name(group)}, and multiply each new element on the right by {both}.",
       "This gives {found.map(round => list_text(group, round)).join("; then ")}; then nothing new.",
       "So they generate {lattice.label(id)}, of order {lattice.order_of(id)}.",
     ],
