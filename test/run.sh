@@ -17,6 +17,10 @@ grep -qF 'Worked answers' square.html
 expect_exit 0 "2 3 1 4" "2 1 4 3" --seed 7 --no-answers -o students.html
 grep -qF 'A group of order 12' students.html
 [ "$(grep -cF 'Worked answers' students.html)" = 0 ]
+expect_exit 0 "(1 2 3 4)" "(1 3)" --normal
+grep -qxF 'H₂ (order 2, quotient abelian, centre, commutator): e, a²' out
+expect_exit 0 "(1 2 3 4)" "(1 3)" --quotient H2 -o quotient.html
+grep -qF 'A quotient G/N of order 4' quotient.html
 
 expect_exit 1 "(1 2 3 4 5)" "(1 2)"
 grep -qF 'more than 60 elements' err
@@ -24,12 +28,25 @@ expect_exit 2 "(1 2"
 grep -qF brackets err
 expect_exit 2 "$(printf '(1 \377)')"
 expect_exit 3 "(1 2)" -o missing/out.html
+expect_exit 2 "(1 2 3 4)" "(1 3)" --quotient H9
+grep -qF H9 err
+expect_exit 4 "(1 2 3 4)" "(1 3)" --quotient H₁
+grep -qF 'not normal' err
 
 # About the longest argument that a command can be given: 300 cycles of 60 points.
-expect_exit 0 "$(seq 18000 | xargs -n 60 | sed 's/.*/(&)/' | tr -d '\n')"
+longest=$(seq 18000 | xargs -n 60 | sed 's/.*/(&)/' | tr -d '\n')
+expect_exit 0 "$longest"
 grep -qF 'A group of order 60' out
+expect_exit 0 "$longest" --quotient H1
+grep -qF 'A quotient G/N of order 30' out
+
+# The most normal subgroups.
+expect_exit 0 "(1 2)" "(3 4)" "(5 6)" "(7 8)" "(9 10)" --quotient e --normal
+[ "$(wc -l < out)" -eq 374 ]
 
 # Thousands of generators.
 expect_exit 0 $(seq 5000 | sed 's/.*/(12345) (12)(34)/')
 grep -qF 'G has 59 subgroups.' out
+expect_exit 0 $(seq 2500 | sed 's/.*/(12345) (678) (12)(35)(67) (9,10)/') --quotient commutator
+grep -qF 'The inverse of g₁₀₀₀₀ is g₄' out
 expect_exit 1 $(seq 20000 | sed 's/.*/(&,99999)/')
