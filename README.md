@@ -3,7 +3,8 @@
 Give it a few permutations, and it writes a handout about the group that they generate, of up to sixty
 elements. The handout is one HTML page, laid out to print on A4. It has the elements, each named by a
 shortest product; the multiplication table; a layered diagram and a list of the subgroups; and up to
-thirteen exercises, with worked answers that start on a new sheet.
+thirteen exercises, with worked answers that start on a new sheet. It can also list the normal subgroups,
+or write the handout about a quotient.
 
 ## Running it
 
@@ -11,6 +12,8 @@ Build it with `stet build -o tmp/handouts`. Then:
 
     tmp/handouts "(1 2 3 4)" "(1 3)" -o square.html
     tmp/handouts "2 3 1 4" "2 1 4 3" --seed 7 --no-answers -o students.html
+    tmp/handouts "(1 2 3 4)" "(1 3)" --normal
+    tmp/handouts "(1 2 3 4)" "(1 3)" --quotient H2 -o quotient.html
 
 Write each permutation in quotes, as disjoint cycles, or as the list of where 1, 2, 3 and so on go.
 Commas will do for spaces, except between two cycles, and `"(123)(45)"` works too. Products are read from
@@ -18,16 +21,28 @@ right to left.
 
 | Option | What it does |
 |-|-|
-| `-o FILE` | Saves the page, replacing FILE. Without it, the page goes to standard output. |
+| `-o FILE` | Saves the page or the list, replacing FILE. Without it, that goes to standard output. |
 | `--seed N` | Chooses another set of exercises. The same seed always gives the same set. |
 | `--no-answers` | Leaves out the answers, and changes nothing else. |
+| `--normal` | Writes plain text in place of the page, with a line for each normal subgroup. |
+| `--quotient N` | Writes about G/N. N is a label from G's handout (`H₂` or `H2`, `{e}` or `e`, `G`), or `centre`, `center` or `commutator`. |
 
-It exits with 1 if there are more than sixty elements, 2 if it can't read an argument, and 3 if it can't
-write the page.
+A line of the list has the subgroup's label, its order, whether its quotient is trivial, cyclic, abelian or
+nonabelian, whether it's the centre or the commutator subgroup, and its members:
+
+    H₂ (order 2, quotient abelian, centre, commutator): e, a²
+
+A quotient's page opens with G's elements and the cosets of N, and goes on with the table, subgroups and
+exercises of G/N. Unless N is {e} or G, up to four exercises on the quotient itself come last. With both
+options, the list is that of G/N.
+
+It exits with 1 if there are more than sixty elements, 2 if it can't read an argument or G has no such
+subgroup, 3 if it can't write the page, and 4 if N isn't normal.
 
 A wide diagram scrolls on screen, and is shrunk to one sideways sheet in print. Its names are then in at
 least 8-point type with up to sixty subgroups, 7-point with up to eighty, and 5-point with up to a hundred.
 Beyond that they may be too small to read, but the list of subgroups gives every line of it in words.
+A quotient's labels need wider boxes, so its three sizes are 6, 5 and 4 points.
 
 ## What's proved
 
@@ -47,9 +62,24 @@ of numbers, and they stop before anything is written as text.
 - A line is laid out between two subgroups exactly when one contains the other with none between. There's
   only one such line, and it runs from the top of the inner one's box to the bottom of the outer one's.
 
+**Normal subgroups and quotients**
+- The list has every normal subgroup once, and nothing else.
+- The centre has just the elements that commute with all the others. The commutator subgroup is the smallest
+  one that has every xyx⁻¹y⁻¹.
+- A quotient is made exactly when the subgroup is normal. Otherwise the h that's found is a member, and
+  xhx⁻¹ isn't.
+- Each element of G is in exactly one coset, no coset is empty, and x and y share one just when y is in xN.
+- Whichever members of two cosets are multiplied, the result is in the coset that the table gives. Each row
+  and column of that table has each coset exactly once.
+- The element that's chosen to name a coset is one of its members. A subgroup of G/N gets the number of the
+  subgroup of G that its cosets make up.
+- What's said here of the subgroups and the exercises holds in G/N as well.
+
 **The exercises**
 - For each of the seven statements, a counterexample is asked for exactly when the statement is false of
   this group, and the one behind the answer is genuine.
+- The same goes for the two statements that compare G/N with G. Leaving them out just when N is {e} or G
+  is only tested.
 - Inverses, powers and orders are right. The x that's found for an equation solves it, and nothing else does.
 - The rounds of multiplying by two elements list the smallest subgroup that has both, with no repeats.
 - A left or right coset has just its own members, each once. The representatives give every left coset
@@ -66,18 +96,22 @@ checked as it runs. If one of those checks failed, it would stop and write no ha
 ## What's only tested
 
 - Reading the text of a permutation, turning a rearranged list into cycles, and the exit codes.
+- Which subgroup the N in `--quotient N` means, and whether a quotient is trivial, cyclic, abelian or nonabelian.
+- That a coset is named after its first member, and that the cosets and their subgroups keep G's order.
 - That a name is the first in the alphabet among the shortest, and that subgroups are numbered from the
   smallest up.
-- The rest of the layout: each box's layer and color, that boxes don't overlap, that a line climbs clear
-  of every other box, and the size that the styles give the diagram on paper.
+- The rest of the layout: each box's layer and color, that boxes don't overlap, that each label fits its
+  box, that a line climbs clear of every other box, and the size that the styles give the diagram on paper.
 - Putting all of that on the page: writing cycles and the names of elements and subgroups, printing each
   part of the table and the list of subgroups, drawing the lines and boxes where they were laid out, and
-  including every exercise that was chosen.
+  including every exercise that was chosen. The same goes for the cosets, and for the lines of the list.
 - The words of the exercises and answers: that each statement's words mean what was proved of it, that each
   sentence quotes the right values, and which round an element is listed in.
-- Which calculations are set, and what `--seed` and `--no-answers` change.
+- Which calculations are set, which members the answers on cosets conjugate and multiply, and
+  what `--seed` and `--no-answers` change.
 
 test/proofread.py runs the built program on about 450 sets of permutations, written in several
 notations, and checks the finished pages against arithmetic of its own. They include about two hundred
 different groups, with every order from 1 to 60, and groups of every order from 61 to 70, which have to be
-refused. Nothing tests how a browser lays out or prints the page.
+refused. For each group it also checks the list of normal subgroups, a quotient's page and list, and the
+refusal of a subgroup that isn't normal, if there is one. Nothing tests how a browser lays out or prints the page.
