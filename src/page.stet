@@ -129,7 +129,23 @@ fn column_parts(labels: [Text], page_width: Int) -> List<List<Element>> {
   column_width = max(longest, 3) + 2
   most_columns = max(page_width / column_width - 1, 1)
   part_size = labels.size.ceil_div(labels.size.ceil_div(most_columns))
-  List.filled_by(labels.size, x => x).chunks(part_size).map(part => copy part)
+  split_range(labels.size, part_size)
+}
+
+fn split_range(count: Size, part_size: Int) -> List<List<Element>> {
+  require part_size >= 1
+  claim result.flat_map(part => part) == range_list(0, count)
+  claim every part in result { part.size > 0 }
+
+  all = List.filled_by(count, x => x)
+  var parts = List<List<Element>>()
+  for chunk in all.chunks(part_size) {
+    invariant parts.flat_map(part => part) + _rest.remaining().flat_map(part => part) == all
+
+    parts.push(copy chunk)
+  }
+
+  parts
 }
 
 fn multiplication_table(group: Group) -> Html {
