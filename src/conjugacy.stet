@@ -77,7 +77,6 @@ pub fn conjugate(group: Group, y: Element, x: Element) -> Element {
   claim never panics
   claim conjugates_to(group, y, x, result)
 
-  proof laws.undoes(group, group.inverse(y), y, group.times(y, x))
   group.times(group.times(y, x), group.inverse(y))
 }
 
@@ -100,10 +99,4 @@ proof fn one_conjugate_for_each_coset(
   laws.associative(group, z, y, h)
   laws.associative(group, y, x, h)
   laws.cancels(group, y, group.times(h, x), group.times(x, h))
-  prove conjugates_to(group, other, x, z) == commuting.has(h)
-  prove every k in commuting {
-    if group.times(y, k) == other { k == h }
-  } by {
-    laws.cancels(group, y, k, h)
-  }
 }

@@ -23,10 +23,6 @@ pub fn left_coset(group: Group, x: Element, members: [Element]) -> List<Element>
   claim result.size == members.size and is_increasing(result)
 
   products = members.map(h => group.times(x, h))
-  prove every i in 0..members.size, j in 0..i { products[i] != products[j] } by {
-    laws.cancels(group, x, members[i], members[j])
-  }
-
   in_order(products)
 }
 
@@ -38,10 +34,6 @@ pub fn right_coset(group: Group, members: [Element], x: Element) -> List<Element
   claim result.size == members.size and is_increasing(result)
 
   products = members.map(h => group.times(h, x))
-  prove every i in 0..members.size, j in 0..i { products[i] != products[j] } by {
-    laws.cancels(group, x, members[i], members[j])
-  }
-
   in_order(products)
 }
 

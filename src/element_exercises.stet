@@ -95,10 +95,7 @@ fn solve(group: Group, left: Element, right: Element, target: Element) -> Workin
     (group.times(group.times(left, x), right) == target) == (x == result.solution)
   } by {
     laws.associative(group, left, x, right)
-    laws.undoes(group, result.undo_left, left, group.times(x, right))
     laws.undoes(group, right, result.undo_right, x)
-    laws.undoes(group, result.undo_right, right, result.halfway)
-    laws.undoes(group, left, result.undo_left, target)
   }
 
   (undo_left, undo_right) = (group.inverse(left), group.inverse(right))

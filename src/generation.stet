@@ -102,21 +102,13 @@ proof fn is_complete(group: Group, x: Element, y: Element, list: [Element]) {
   claim forms_subgroup(group, list) and list.has(x) and list.has(y)
 
   spec absorbed = group.elements().map(z => absorbs(group, list, z))
-  prove every w in list { group.times(w, identity) == w } by {
-    laws.identity_changes_nothing(group, w)
-  }
 
   prove every a in 0..group.order(), b in 0..group.order() {
     if absorbed[a] and absorbed[b] { absorbed[group.products[a][b]] }
-  } by {
-    prove every w in list { list.has(group.products[w][group.products[a][b]]) } by {
-      laws.associative(group, w, a, b)
-    }
   }
 
   // This is the heart of it: `is_generated` now puts each of the list in that subgroup.
   prove is_subgroup(group, absorbed)
   prove every z in list { absorbed[z] }
-  laws.identity_changes_nothing(group, x)
   laws.identity_changes_nothing(group, y)
 }

@@ -153,6 +153,8 @@ pub fn Group.inverse(self, x: Element) -> Element {
 
   proof each_row_has_each_element_once(self, x)
   inverse = @products[x].find(identity) else panic("every row has the identity")
+
+  // It was found as a right inverse, and this is why it's a left one too.
   proof laws.inverse_works_on_both_sides(self, x, inverse)
   inverse
 }
@@ -177,7 +179,6 @@ pub fn Group.powers(self, x: Element) -> List<Element> {
   claim every i, power in result { power == @power(x, i + 1) }
   claim @is_order_of(x, result.size)
 
-  proof laws.identity_changes_nothing(self, x)
   var powers: List<Element> = [x], power = x
   while power != identity {
     invariant 1 <= powers.size <= @order() and power == @power(x, powers.size)
@@ -215,12 +216,6 @@ pub proof fn each_row_has_each_element_once(group: Group, x: Element) {
   claim is_rearrangement(group.products[x], group.order())
 
   spec row = group.products[x]
-  prove every y in 0..row.size {
-    every z in 0..row.size { y == z or row[y] != row[z] }
-  } by {
-    laws.cancels(group, x, y, z)
-  }
-
   fills_the_range(row)
 }
 
@@ -229,12 +224,6 @@ pub proof fn each_column_has_each_element_once(group: Group, y: Element) {
   claim is_rearrangement(group.products.map(row => row[y]), group.order())
 
   spec column = group.products.map(row => row[y])
-  prove every x in 0..column.size {
-    every z in 0..column.size { x == z or column[x] != column[z] }
-  } by {
-    laws.cancels(group, y, x, z)
-  }
-
   fills_the_range(column)
 }
 

@@ -48,9 +48,7 @@ pub proof fn hold_of_cosets(
   claim obeys_laws(products)
 
   spec order = products.size
-  prove every x in 0..order { products[identity][x] == x and products[x][identity] == x } by {
-    identity_changes_nothing(group, firsts[x])
-  }
+  prove every x in 0..order { products[identity][x] == x and products[x][identity] == x }
 
   prove every x in 0..order, y in 0..order, z in 0..order {
     products[products[x][y]][z] == products[x][products[y][z]]
@@ -61,10 +59,9 @@ pub proof fn hold_of_cosets(
   prove every x in 0..order, y in 0..order, z in 0..order {
     y == z or (products[x][y] != products[x][z] and products[y][x] != products[z][x])
   } by {
+    // The coset of a member's inverse undoes x, on either side.
     spec undo = coset_of[group.inverse(firsts[x])]
     prove products[undo][x] == identity and products[x][undo] == identity
-    prove products[undo][products[x][y]] == y and products[undo][products[x][z]] == z
-    prove products[products[y][x]][undo] == y and products[products[z][x]][undo] == z
   }
 }
 
@@ -87,27 +84,17 @@ pub proof fn cancels(group: Group, x: Element, y: Element, z: Element) {
 pub proof fn inverse_works_on_both_sides(group: Group, x: Element, y: Element) {
   require group.has(x) and group.has(y) and group.times(x, y) == identity
   claim group.times(y, x) == identity
-
-  associative(group, x, y, x)
-  identity_changes_nothing(group, x)
-  cancels(group, x, group.times(y, x), identity)
 }
 
 // If x and y are inverses, multiplying by one undoes multiplying by the other.
 pub proof fn undoes(group: Group, x: Element, y: Element, z: Element) {
   require group.has(x) and group.has(y) and group.has(z) and group.times(x, y) == identity
   claim group.times(x, group.times(y, z)) == z and group.times(group.times(z, x), y) == z
-
-  associative(group, x, y, z)
-  associative(group, z, x, y)
-  identity_changes_nothing(group, z)
 }
 
 pub proof fn inverse_is_a_power(group: Group, x: Element, order: Int) {
   require group.has(x) and group.is_order_of(x, order)
   claim group.inverse(x) == group.power(x, order - 1)
-
-  cancels(group, x, group.power(x, order - 1), group.inverse(x))
 }
 
 // Until the identity comes round again the powers all differ, so it can't take long.
@@ -116,6 +103,7 @@ pub proof fn powers_run_out(group: Group, x: Element, count: Int) {
   require every n in 1..count + 1 { group.power(x, n) != identity }
   claim count < group.order()
 
+  // If two powers were equal, canceling would give an earlier one that's the identity.
   prove every i in 0..count + 1, j in 0..i { group.power(x, i) != group.power(x, j) } by {
     equal_powers(group, x, i, j)
   }

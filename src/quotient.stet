@@ -96,7 +96,6 @@ fn union_id(whole: Lattice, coset_of: [Coset], factor: Group, subset: [Bool]) ->
 
   union = whole.group.elements().filter(x => subset[coset_of[x]])
   prove every x: Element { union.has(x) == (whole.group.has(x) and subset[coset_of[x]]) }
-  prove every x in union, y in union { subset[coset_of[whole.group.products[x][y]]] }
   whole.id_of(union)
 }
 

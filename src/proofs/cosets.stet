@@ -120,9 +120,7 @@ proof fn cosets_are_apart(
     spec earlier = joined_cosets(group, inner, starts, count - 1)
     spec coset = multiples(group, x, inner)
     cosets_are_apart(group, inner, outer, starts, count - 1)
-    prove every i in 0..inner.size, j in 0..i { coset[i] != coset[j] } by {
-      laws.cancels(group, x, inner[i], inner[j])
-    }
+    prove every i in 0..inner.size, j in 0..i { coset[i] != coset[j] }
 
     prove every y in coset { is_left_multiple(group, x, inner, y) and outer.has(y) }
     prove every y in coset { not earlier.has(y) }
@@ -160,10 +158,6 @@ proof fn agreement_spreads(group: Group, x: Element, members: [Element], y: Elem
     laws.undoes(group, undo, h, x)
     prove every k in members { is_right_multiple(group, members, y, group.times(k, x)) } by {
       laws.associative(group, k, undo, y)
-    }
-
-    prove every k in members { is_right_multiple(group, members, y, group.products[y][k]) } by {
-      prove is_left_multiple(group, y, members, group.products[y][k])
     }
 
     inside_means_equal(group, y, members)

@@ -12,20 +12,10 @@ proof fn sorts_into_cosets(group: Group, members: [Element], firsts: [Element], 
   claim are_cosets(group, members, coset_of)
   claim every coset, x in firsts { group.has(x) and coset_of[x] == coset }
 
-  prove every x in 0..coset_of.size, coset in 0..firsts.size {
-    if is_left_multiple(group, firsts[coset], members, x) { coset_of[x] == coset }
-  } by {
-    prove group.elements().has(x)
-  }
-
   prove every x in 0..coset_of.size, y in 0..coset_of.size {
     (coset_of[x] == coset_of[y]) == is_left_multiple(group, x, members, y)
   } by {
     cosets.same_coset(group, firsts[coset_of[x]], members, x)
-  }
-
-  prove every x in firsts { group.has(x) and is_left_multiple(group, x, members, x) } by {
-    laws.identity_changes_nothing(group, x)
   }
 }
 
@@ -48,9 +38,10 @@ proof fn product_is_well_defined(
       and members.first_where(k => group.times(y, k) == other_y) is some(k) {
     spec undo = group.inverse(y)
     spec moved = conjugacy.conjugate(group, undo, h)
+
+    // This is where it matters that N is normal.
     prove not normal.escapes(group, subset, undo, h)
     prove group.times(y, moved) == group.times(h, y) by {
-      laws.associative(group, undo, h, y)
       laws.undoes(group, undo, y, moved)
       laws.undoes(group, y, undo, group.times(h, y))
     }
@@ -60,7 +51,6 @@ proof fn product_is_well_defined(
     laws.associative(group, x, h, other_y)
     laws.associative(group, h, y, k)
     laws.associative(group, y, moved, k)
-    laws.associative(group, x, y, group.times(moved, k))
   }
 }
 
