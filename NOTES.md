@@ -1,9 +1,15 @@
 # Notes
 
 ## Open questions
-- **Should "two cosets, neither of them N" be two different ones?** They are when G/N has two to offer. If N
-  is half of G there's only one, and it's multiplied by itself. The exercise could be left out instead.
-- **Should `--quotient e` work when G is trivial?** It exits with 2, since that handout's only label is G.
+- **Is it right to refuse e, and a letter that two generators would share?** The ticket allows a to z, but a name
+  would then mean two elements, against rules 1 and 3. So `"e=(1 2)"` exits with 2, and so does
+  `"b=(1 2 3)" "(1 2)"`, where the second is b by its position. That one could take a free letter instead.
+- **Should the page's unknowns give way to my letters?** They do, since "Solve x · x · y = xy for x" would break
+  rule 7. So with generators x and y, the exercises ask about u and v. Those letters could be refused instead.
+- **May wide letters split the table into more parts?** They do, though that changes more than the letters. With
+  m and w, it would otherwise be up to 231 mm wide, and the page has room for 180.
+- **Should the unknown h also give way to a seventh generator that's h by its position?** It doesn't, since
+  handouts without chosen letters have to stay as they were. So "each h in N" can stand beside a generator h.
 
 ## Rules that must always hold
 1. Every row and every column of the table holds each element exactly once, and each entry is the true
@@ -18,17 +24,26 @@
 8. A quotient is only ever by a normal subgroup. Each element of G is in exactly one coset, and whichever
    members I multiply, the result is in the coset that the table gives.
 9. The list from `--normal` has every normal subgroup once, and nothing else.
-10. Without `--normal` or `--quotient`, a handout is just what it was before there were those options.
+10. Without `--normal`, `--quotient` or chosen letters, a handout is just what it was before there were those.
+11. Choosing letters changes only the letters. The group, the subgroups' labels and the diagram are the same,
+    and a seed sets the same exercises.
+12. If I choose no letters, every handout and list is just what it was before I could.
 
 ## Other rules
 - Products go from right to left, as functions do: xy does y first.
 - A name is a product of the given permutations alone, so the inverse of a 5-cycle a is a⁴.
 - The handout is one HTML page, in English. A diagram takes one sheet, however small that makes it.
-- The generators are called a, b, c, d, f and so on, in the order given, skipping e, i, l and o. With more
-  than nineteen, they're g₁, g₂ and so on. One that's repeated, or is the identity, keeps its letter but
-  appears in no name.
-- Of two products that are equally short, the first in the alphabet is the name. Repeats are written as
-  powers, as in a²b and (ab)³.
+- A generator whose letter I don't choose gets the one for its position: a, b, c, d, f and so on, skipping
+  e, i, l and o. With more than nineteen generators, it's g₁, g₂ and so on. One that's repeated, or is the
+  identity, keeps its letter but appears in no name.
+- A chosen letter is one character from a to z or from α to ω, which includes ς. Accented letters and symbols
+  such as ϕ and µ are refused, and so is a comma beside the letter.
+- A letter is refused only if it would stand for two different permutations, so `"e=()"` is allowed, and so is
+  giving `"r=(1 2)"` twice. That's checked once every argument has been read, and before the group's size is.
+- If a generator is called x or y, the unknowns are u and v, or the first pair that's free of p and q, and X
+  and Y. If I call one h, a subgroup's unknown member is the first that's free of n, k and Z.
+- Of two products that are equally short, the name is the one with the earlier generator where they first
+  differ, in the order that I gave them. Repeats are written as powers, as in a²b and (ab)³.
 - Points are numbered from 1, and needn't be consecutive. Cycles that share a point are refused, and
   aren't multiplied.
 - If no cycle of a permutation has a space or a comma between two digits, each digit is a point, so (12)
@@ -40,7 +55,8 @@
   number can't have a space between its thousands.
 - The empty set isn't a subgroup. Subgroups are numbered from the smallest up.
 - A subgroup's layer is the number of prime factors in its order, and its color shows the order.
-- A table that's too wide for the page is split into parts, each with all the rows.
+- A table that's too wide for the page is split into parts, each with all the rows. That goes by the width
+  of its names, so it's sooner if I choose a wide letter such as m or ω.
 - An exercise that would be pointless in the group is left out, so the trivial group has none. A statement
   that's true of the group isn't mentioned, and each one that's false gets an exercise.
 - The seed is 1 unless it's given, and it's printed beside the exercises. It changes nothing above them.
@@ -48,6 +64,7 @@
   the commutator subgroup are marked. With `--quotient`, they're those of G/N.
 - N has to be spelled exactly: h2, H02 and Centre are refused. It's looked up once G is known, so a group of
   more than sixty elements exits with 1 whatever N is.
+- The trivial group's only label is G, so there `--quotient e` exits with 2.
 - A coset is named by its first member and N, or just N, and the cosets come in the order of those members.
 - A subgroup of G/N has the label of the subgroup of G that its cosets make up, as in H₆/N, and they keep
   G's order. The smallest is {N}, unless N is G. A quotient's boxes are as wide as its longest label needs.
@@ -55,5 +72,7 @@
   cycles multiplies the first member of each coset.
 - Four more exercises follow them, unless N is {e} or G: that N is normal, that a product of cosets doesn't
   depend on the members, and a counterexample on orders and one on commuting, each just when there is one.
+- The two cosets that are multiplied twice are different, unless N is half of G. Then its other coset is
+  multiplied by itself.
 - To show that N is normal, every generator that was given is used, even a repeat or the identity.
 - In "If xN and yN commute, then so do x and y", x and y may be in N.
