@@ -1,6 +1,7 @@
 // A group's multiplication table. From here on, an element is its position in the table.
 import ./expansion { Expansion, Word, are_different, expand, makes_over_sixty }
 import ./laws
+import ./letters { Letters }
 import ./permutation { Permutation, is_product }
 
 pub type Element = Int
@@ -13,6 +14,8 @@ pub type Group {
   // A quotient's elements are cosets. This has the first member of each, as an element of G.
   pub readonly first_members: List<Element>?,
   pub readonly products: List<List<Element>>,
+  // What the generators are called. Nothing is worked out from these.
+  pub readonly letters: Letters,
 }
   claim is_table(@products) and obeys_laws(@products)
 
@@ -71,7 +74,18 @@ pub fn generate(generators: [Permutation]) -> Group {
   }
 
   proof laws.hold_of_permutations(expanded, products)
-  Group { expansion: expanded, first_members: none, products }
+  Group {
+    expansion: expanded,
+    first_members: none,
+    products,
+    letters: Letters.usual(generators.size),
+  }
+}
+
+pub fn Group.rename(edit self, take letters: Letters) {
+  require letters.of_generators.size == @expansion.generators.size
+
+  @letters = letters
 }
 
 // Whether `coset_of` sorts the elements into sets with these first members, the identity's first,
@@ -105,7 +119,7 @@ pub fn Group.quotient(self, firsts: [Element], coset_of: [Element]) -> Group {
 
   products = firsts.map(x => firsts.map(y => coset_of[@times(x, y)]))
   proof laws.hold_of_cosets(self, firsts, coset_of, products)
-  Group { expansion: @expansion, first_members: copy firsts, products }
+  Group { expansion: @expansion, first_members: copy firsts, products, letters: @letters }
 }
 
 pub fn Group.is_quotient(self) -> Bool { @first_members is not none }

@@ -1,18 +1,11 @@
 // Writes an element's shortest product compactly, as a²b or (ab)³a, and a coset's as a²bN.
 import ./group { Element, Group }
 
-// The identity is e, the exercises' unknowns are x, y and z, and i, l and o look like digits.
-const letters: Str = "abcdfghjkmnpqrstuvw"
-
-// The name of the generator at this position. If the letters would run out, all are numbered.
-pub fn generator_name(position: Int, generator_count: Int) -> Text {
-  if generator_count > letters.size { return "g{lowered(position + 1)}" }
-  letters[position..position + 1]
-}
+pub fn generator_name(group: Group, position: Int) -> Text { group.letters.of_generators[position] }
 
 pub fn name(group: Group, x: Element) -> Text {
   word = group.word(x)
-  product = word_text(word, group.expansion.generators.size)
+  product = word_text(word, group.letters.of_generators)
   if group.is_quotient() { "{product}N" } else if word.is_empty() { "e" } else { product }
 }
 
@@ -45,14 +38,14 @@ pub fn worked(group: Group, x: Element, y: Element) -> Text {
   "{product_text(group, [x, y])} = {name(group, group.times(x, y))}"
 }
 
-fn word_text(word: [Int], generator_count: Int) -> Text {
+fn word_text(word: [Int], letters: [Text]) -> Text {
   var text = "", at = 0
   while at < word.size {
     run = longest_run(word[at..])
     if run.period > 1 {
-      text.add("({word_text(word[at..at + run.period], generator_count)})")
+      text.add("({word_text(word[at..at + run.period], letters)})")
     } else {
-      text.add(generator_name(word[at], generator_count))
+      text.add(letters[word[at]])
     }
 
     if run.repeats > 1 { text.add(raised(run.repeats)) }

@@ -1,7 +1,7 @@
 import ./samples { Sample }
 
 fn compacted(spelled_out: Str) -> Text {
-  word_text(spelled_out.bytes.map(letter => Int(letter - 'a')), 3)
+  word_text(spelled_out.bytes.map(letter => Int(letter - 'a')), ["a", "b", "c"])
 }
 
 expect compacted("abc") == "abc"
@@ -11,13 +11,14 @@ expect compacted("abab") == "abab"
 expect compacted("abababa") == "(ab)³a"
 expect compacted("caabaab") == "c(a²b)²"
 
-expect generator_name(4, 5) == "f"
-expect generator_name(18, 19) == "w"
-expect generator_name(0, 20) == "g₁" and generator_name(19, 20) == "g₂₀"
-
 test "the names in S3" {
   s3 = group.generate(Sample.s3.generators())
   expect s3.elements().map(x => name(s3, x)) == ["e", "a", "b", "a²", "ab", "ba"]
+}
+
+test "the order of the generators decides between equally short names, and not their letters" {
+  d4 = Sample.d4.lettered("τσ")
+  expect list_text(d4, d4.elements()) == "e, τ, σ, τ², τσ, στ, τ³, τ²σ"
 }
 
 // Undoes the powers and brackets.

@@ -65,10 +65,9 @@ fn assemble(
 }
 
 fn introduction(group: Group) -> Html {
-  generators = group.expansion.generators
   var definitions = List<Text>()
-  for position, generator in generators {
-    definitions.push("{generator_name(position, generators.size)} = {cycle_text(generator)}")
+  for position, generator in group.expansion.generators {
+    definitions.push("{generator_name(group, position)} = {cycle_text(generator)}")
   }
 
   """

@@ -78,6 +78,14 @@ test "the table, the diagram and the subgroups are those of G/N" {
   expect text.contains("<td>H₆/N, H₇/N, H₈/N</td>")
 }
 
+test "the cosets are named in the chosen letters" {
+  quotient = Quotient(Lattice(Sample.d4.lettered("rs")), 2)
+  text = quotient_handout(quotient, Edition { seed: 1, has_answers: true }).into_text()
+  expect text.contains("r = (1 2 3 4), s = (1 3)")
+    and text.contains("<li><b>rsN</b> = \{rs, sr}</li>")
+  expect text.contains("The inverse of s is s, and s · e · s = e, s · r² · s = r².")
+}
+
 test "G/G has no exercises, and says so" {
   text = quotient_page(:s3, 5)
   expect text.contains("G/N is too small to ask about.") and not text.contains("Worked answers")

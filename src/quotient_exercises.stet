@@ -37,12 +37,11 @@ pub fn product(quotient: Quotient, left: Coset, right: Coset) -> Exercise {
 
 fn show_normal(quotient: Quotient) -> Exercise {
   (whole, members) = (quotient.whole.group, quotient.members(identity))
-  generator_count = whole.expansion.generators.size
   var answer: List<Text> = [
     "Work out xhx⁻¹ for each generator x, and each h in {described(quotient, identity)}.",
   ]
-  for position in 0..generator_count {
-    (letter, x) = (generator_name(position, generator_count), whole.generator(position))
+  for position in 0..whole.expansion.generators.size {
+    (letter, x) = (generator_name(whole, position), whole.generator(position))
     undo = name(whole, whole.inverse(x))
     conjugates = members.map(h => {
       "{letter} · {name(whole, h)} · {undo} = {name(whole, conjugate(whole, x, h))}"

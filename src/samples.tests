@@ -1,4 +1,6 @@
 // Well-known groups, for the other tests.
+import ./group { Group }
+import ./letters { Letters }
 import ./notation
 import ./permutation { Permutation }
 
@@ -24,3 +26,17 @@ pub fn parse_all(written: Str) -> List<Permutation> {
 }
 
 pub fn Sample.generators(self) -> List<Permutation> { parse_all(@written) }
+
+// `chosen` has a character for each generator, which is _ if it keeps its usual letter.
+pub fn choose_letters(chosen: Str, generators: [Permutation]) -> Letters {
+  Letters(
+    chosen.char_list().map(char => if char == '_' { none } else { some("{char}") }),
+    generators,
+  )
+}
+
+pub fn Sample.lettered(self, chosen: Str) -> Group {
+  var generated = group.generate(@generators())
+  generated.rename(choose_letters(chosen, @generators()))
+  generated
+}
