@@ -5,7 +5,7 @@ import ./counterexamples { Counterexample, Statement, Witness, is_genuine, is_tr
 import ./exercises { Exercise }
 import ./group { Element, Group }
 import ./lattice { Lattice, SubgroupId }
-import ./names { group_name, name, set_text, worked }
+import ./names { group_name, name, set_text, unknowns, worked }
 
 pub fn choose(lattice: Lattice, edit rng: random.Rng) -> List<Exercise> {
   // A counterexample is asked for whenever the group has one, and never to a statement that's true.
@@ -49,19 +49,21 @@ fn explain(lattice: Lattice, example: Counterexample) -> List<Text> {
   proved require is_genuine(lattice, example)
 
   group = lattice.group
+  unknown = unknowns(group)
   match example {
     :not_commuting(x, y) => [
       take_elements(group, x, y),
-      "Then xy = {worked(group, x, y)}, but yx = {worked(group, y, x)}.",
+      "Then {unknown.xy()} = {worked(group, x, y)}, but {unknown.yx()} = {worked(group, y, x)}.",
     ]
     :same_square(x, y) => [
       take_elements(group, x, y),
-      "They differ, but x² = {worked(group, x, x)} and y² = {worked(group, y, y)}.",
+      "They differ, but {unknown.x}² = {worked(group, x, x)} and {unknown.y}² = {worked(group, y, y)}.",
     ]
     :involutions(x, y) => [
       take_elements(group, x, y),
-      "Then x² = {worked(group, x, x)} and y² = {worked(group, y, y)}.",
-      "But xy = {worked(group, x, y)}, and (xy)² = {worked(group, group.times(x, y), group.times(x, y))}.",
+      "Then {unknown.x}² = {worked(group, x, x)} and {unknown.y}² = {worked(group, y, y)}.",
+      "But {unknown.xy()} = {worked(group, x, y)}, and "
+        + "({unknown.xy()})² = {worked(group, group.times(x, y), group.times(x, y))}.",
     ]
     :open_union(first, second, x, y) => [
       "Take H = {described(lattice, first)} and K = {described(lattice, second)}.",
@@ -81,7 +83,8 @@ fn explain(lattice: Lattice, example: Counterexample) -> List<Text> {
 }
 
 fn take_elements(group: Group, x: Element, y: Element) -> Text {
-  "Take x = {name(group, x)} and y = {name(group, y)}."
+  unknown = unknowns(group)
+  "Take {unknown.x} = {name(group, x)} and {unknown.y} = {name(group, y)}."
 }
 
 fn described(lattice: Lattice, id: SubgroupId) -> Text {

@@ -3,7 +3,8 @@ import random
 import ./cosets { is_in_right_coset, is_normal_in, normality_failure }
 import ./group { Element, Group, identity }
 import ./lattice { Lattice, SubgroupId, is_strictly_inside }
-import ./names { group_name, identity_name }
+import ./letters { Unknowns }
+import ./names { group_name, identity_name, unknowns }
 import ./subgroups { Subset, escaping_pair, is_subgroup, is_subset }
 
 pub type Statement =
@@ -17,10 +18,11 @@ pub type Statement =
 
 pub fn Statement.text(self, group: Group) -> Text {
   (g, e) = (group_name(group), identity_name(group))
+  Unknowns { x, y, .. } = unknowns(group)
   match self {
-    :commutative => "xy = yx for all x and y."
-    :square_roots_are_unique => "If x² = y², then x = y."
-    :involutions_are_closed => "If x² = {e} and y² = {e}, then (xy)² = {e}."
+    :commutative => "{x}{y} = {y}{x} for all {x} and {y}."
+    :square_roots_are_unique => "If {x}² = {y}², then {x} = {y}."
+    :involutions_are_closed => "If {x}² = {e} and {y}² = {e}, then ({x}{y})² = {e}."
     :unions_are_subgroups => "The union of two subgroups is a subgroup."
     :subgroups_are_normal => "Every subgroup is normal."
     :normality_is_transitive =>

@@ -3,7 +3,7 @@ import random
 import ./exercises { Exercise, pick }
 import ./group { Element, Group, identity }
 import ./laws
-import ./names { identity_name, name, product_text, raised, setting }
+import ./names { identity_name, name, product_text, raised, setting, unknowns }
 import ./notation { cycle_text }
 
 pub fn choose(
@@ -55,12 +55,12 @@ pub fn from_cycles(group: Group, x: Element, y: Element) -> List<Text> {
 }
 
 fn order_and_inverse(group: Group, x: Element) -> Exercise {
-  order = group.powers(x).size
+  (order, letter) = (group.powers(x).size, unknowns(group).x)
   Exercise {
-    question: "Find the order and the inverse of x = {name(group, x)}{setting(group)}.",
+    question: "Find the order and the inverse of {letter} = {name(group, x)}{setting(group)}.",
     answer: [
-      "Keep multiplying by x until {identity_name(group)} appears: {powers_text(group, x, "x")}.",
-      "So the order is {order}, and the inverse is {power_of("x", order - 1)} = {name(group, group.inverse(x))}.",
+      "Keep multiplying by {letter} until {identity_name(group)} appears: {powers_text(group, x, letter)}.",
+      "So the order is {order}, and the inverse is {power_of(letter, order - 1)} = {name(group, group.inverse(x))}.",
     ],
   }
 }
@@ -105,13 +105,14 @@ fn solve(group: Group, left: Element, right: Element, target: Element) -> Workin
 
 fn equation(group: Group, left: Element, right: Element, target: Element) -> Exercise {
   Working { undo_left, undo_right, halfway, solution } = solve(group, left, right, target)
+  letter = unknowns(group).x
   Exercise {
-    question: "Solve {name(group, left)} · x · {name(group, right)} = {name(group, target)} for x{setting(group)}.",
+    question: "Solve {name(group, left)} · {letter} · {name(group, right)} = {name(group, target)} for {letter}{setting(group)}.",
     answer: [
       "The table gives the inverses: {product_text(group, [undo_left, left])} = {identity_name(group)} and "
         + "{product_text(group, [right, undo_right])} = {identity_name(group)}.",
       "Multiply both sides by {name(group, undo_left)} on the left, and by {name(group, undo_right)} on the right.",
-      "So x = {product_text(group, [undo_left, target, undo_right])} = "
+      "So {letter} = {product_text(group, [undo_left, target, undo_right])} = "
         + "{product_text(group, [halfway, undo_right])} = {name(group, solution)}.",
     ],
   }

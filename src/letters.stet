@@ -1,17 +1,30 @@
-// The letters that the generators go by: the lecturer's own, or else the usual ones.
+// The letters on a handout. The generators have the lecturer's own, or else the usual ones, and the
+// unknowns keep out of their way.
 import ./names { lowered }
 import ./permutation { Permutation, identity }
 
 // The identity is e, the exercises' unknowns are x, y and z, and i, l and o look like digits.
 const alphabet: Str = "abcdfghjkmnpqrstuvw"
 
-pub type Letters { pub readonly of_generators: List<Text> }
+pub type Letters { pub readonly of_generators: List<Text>, pub readonly unknowns: Unknowns }
+
+// What the text calls any two elements, and any member of a subgroup.
+pub data Unknowns { x: Text = "x", y: Text = "y", h: Text = "h" }
+
+pub fn Unknowns.xy(self) -> Text { "{@x}{@y}" }
+
+pub fn Unknowns.yx(self) -> Text { "{@y}{@x}" }
+
+pub fn Unknowns.conjugate(self) -> Text { "{@x}{@h}{@x}⁻¹" }
 
 // Why a name would mean two different elements. The numbers are generators' positions.
 pub type Clash = with_identity(Int) | between(Int, Int)
 
 pub fn Letters.usual(count: Size) -> Letters {
-  Letters { of_generators: List.filled_by(count, position => usual_letter(position, count)) }
+  Letters {
+    of_generators: List.filled_by(count, position => usual_letter(position, count)),
+    unknowns: Unknowns {},
+  }
 }
 
 // `chosen` has an entry for each generator, which is none if it keeps its usual letter.
@@ -23,7 +36,24 @@ pub fn Letters.new(chosen: [Text?], generators: [Permutation]) -> Letters {
     position => chosen[position] else usual_letter(position, chosen.size),
   )
   refuse_clashes(of_generators, generators)
-  Letters { of_generators }
+  (x, y) = free_pair(of_generators)
+
+  // A seventh generator is h by its position, and handouts with no chosen letters mustn't change.
+  h = if chosen.has(some("h")) { free_member(of_generators) } else { "h" }
+  Letters { of_generators, unknowns: Unknowns { x, y, h } }
+}
+
+// The last resort, here and below, is a capital, which no generator can have.
+fn free_pair(taken: [Text]) -> (Text, Text) {
+  for (x, y) in [("x", "y"), ("u", "v"), ("p", "q")] {
+    if not taken.has(x) and not taken.has(y) { return (x, y) }
+  }
+
+  ("X", "Y")
+}
+
+fn free_member(taken: [Text]) -> Text {
+  ["n", "k"].first_where(letter => not taken.has(letter)) else "Z"
 }
 
 // If the letters would run out, all are numbered.

@@ -31,3 +31,20 @@ test "the usual letters are never refused" {
   expect samples.choose_letters("_".repeat(count), generators).of_generators
     == Letters.usual(count).of_generators
 }
+
+fn unknowns_beside(chosen: Str) -> Text {
+  generators = samples.parse_all("(12)" + "; (12)".repeat(chosen.char_count() - 1))
+  Unknowns { x, y, h } = samples.choose_letters(chosen, generators).unknowns
+  "{x} {y} {h}"
+}
+
+test "the unknowns give way to the chosen letters, and only to those" {
+  expect unknowns_beside(each("rs", "χυ", "uvn", "_______")) == "x y h"
+  expect unknowns_beside(each("x_", "_y", "xy")) == "u v h"
+  expect unknowns_beside("gh") == "x y n"
+  expect unknowns_beside("xvhn") == "p q k"
+  expect unknowns_beside("yuqhnk") == "X Y Z"
+}
+
+// The first seventeen positions have h, k, n, p, q and u.
+expect unknowns_beside("_".repeat(17) + "xh") == "X Y Z"

@@ -5,7 +5,7 @@ import ./conjugacy
 import ./expansion
 import ./group
 import ./lattice { Lattice, SubgroupId }
-import ./names { name, product_text }
+import ./names { name, product_text, unknowns }
 import ./normal
 import ./normal_list
 import ./notation
@@ -66,8 +66,10 @@ fn quotient_by(whole: Lattice, wanted: Str) -> Quotient {
 
 fn why_not_normal(whole: Lattice, id: SubgroupId, witness: NotNormal) -> Text {
   (g, x, h) = (whole.group, witness.x, witness.h)
-  "{whole.label(id)} is not normal in G: it has h = {name(g, h)}, but with x = {name(g, x)}, "
-    + "xhx⁻¹ = {product_text(g, [x, h, g.inverse(x)])} = {name(g, conjugacy.conjugate(g, x, h))} is outside it"
+  unknown = unknowns(g)
+  "{whole.label(id)} is not normal in G: it has {unknown.h} = {name(g, h)}, "
+    + "but with {unknown.x} = {name(g, x)}, {unknown.conjugate()} = "
+    + "{product_text(g, [x, h, g.inverse(x)])} = {name(g, conjugacy.conjugate(g, x, h))} is outside it"
 }
 
 fn report(exit_code: u8, message: Str) -> u8 {

@@ -1,7 +1,10 @@
 // Writes an element's shortest product compactly, as a²b or (ab)³a, and a coset's as a²bN.
 import ./group { Element, Group }
+import ./letters { Unknowns }
 
 pub fn generator_name(group: Group, position: Int) -> Text { group.letters.of_generators[position] }
+
+pub fn unknowns(group: Group) -> Unknowns { group.letters.unknowns }
 
 pub fn name(group: Group, x: Element) -> Text {
   word = group.word(x)
@@ -38,14 +41,14 @@ pub fn worked(group: Group, x: Element, y: Element) -> Text {
   "{product_text(group, [x, y])} = {name(group, group.times(x, y))}"
 }
 
-fn word_text(word: [Int], letters: [Text]) -> Text {
+fn word_text(word: [Int], spellings: [Text]) -> Text {
   var text = "", at = 0
   while at < word.size {
     run = longest_run(word[at..])
     if run.period > 1 {
-      text.add("({word_text(word[at..at + run.period], letters)})")
+      text.add("({word_text(word[at..at + run.period], spellings)})")
     } else {
-      text.add(letters[word[at]])
+      text.add(spellings[word[at]])
     }
 
     if run.repeats > 1 { text.add(raised(run.repeats)) }

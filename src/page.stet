@@ -5,7 +5,7 @@ import ./exercises { Exercise }
 import ./group { Element, Group, identity }
 import ./lattice { Lattice }
 import ./layout
-import ./names { generator_name, group_name, name, set_text }
+import ./names { generator_name, group_name, name, set_text, unknowns }
 import ./notation { cycle_text }
 import ./quotient { Quotient }
 
@@ -70,9 +70,10 @@ fn introduction(group: Group) -> Html {
     definitions.push("{generator_name(group, position)} = {cycle_text(generator)}")
   }
 
+  unknown = unknowns(group)
   """
     <p>The group G is generated by <span id="generators">{definitions.join(", ")}</span>.
-    Products are read from right to left, as functions are: xy does y first, and then x.</p>
+    Products are read from right to left, as functions are: {unknown.xy()} does {unknown.y} first, and then {unknown.x}.</p>
     """
 }
 
@@ -153,9 +154,10 @@ fn multiplication_table(group: Group) -> Html {
   parts = column_parts(labels, if is_dense { dense_width } else { roomy_width })
   tables: List<Html> = parts.map(columns => table_part(group, labels, columns, is_dense))
   note = if parts.size > 1 { " The columns are split into {parts.size} parts." } else { "" }
+  unknown = unknowns(group)
   """
     <h2>Multiplication table</h2>
-    <p>The entry in row x and column y is xy.{note}</p>
+    <p>The entry in row {unknown.x} and column {unknown.y} is {unknown.xy()}.{note}</p>
     {tables}
     """
 }

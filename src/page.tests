@@ -1,3 +1,4 @@
+import ./normal
 import ./samples { Sample }
 
 fn sample_page(sample: Sample) -> Text {
@@ -97,4 +98,39 @@ test "a quotient's table leaves room for the N in each name" {
   quotient = Quotient(Lattice(group.generate(samples.parse_all(written))), 9)
   text = quotient_handout(quotient, Edition { seed: 1, has_answers: true }).into_text()
   expect text.contains("The columns are split into 2 parts.")
+}
+
+fn pages_of_s4(chosen: Str) -> Text {
+  (whole, edition) = (Lattice(Sample.s4.lettered(chosen)), Edition { seed: 1, has_answers: true })
+  klein = normal.find_all(whole)[1]
+  handout(whole, edition).into_text()
+    + quotient_handout(Quotient(whole, klein), edition).into_text()
+}
+
+// These pages have every sentence that has an unknown. Their Greek letters can only be generators.
+test "where generators are called x, y and h, no unknown is" {
+  greek = pages_of_s4("αβγ")
+  expect pages_of_s4("xyh")
+    == with_other_unknowns(greek).replace("α", "x").replace("β", "y").replace("γ", "h")
+}
+
+// Changes x, y and h to u, v and n, in each word that has no other small letter.
+fn with_other_unknowns(page: Str) -> Text {
+  var changed = "", word = ""
+  for char in page.chars {
+    if char is 'a'..='z' | 'A'..='Z' | '0'..='9' | '<' | '-' | '=' {
+      word.push_char(char)
+      continue
+    }
+
+    formula = word.cut('<').0
+    if formula.chars.all(letter => letter is 'x' | 'y' | 'h' | 'N') {
+      word = formula.replace("x", "u").replace("y", "v").replace("h", "n") + word[formula.size..]
+    }
+
+    changed.add("{word}{char}")
+    word = ""
+  }
+
+  changed + word
 }

@@ -1,12 +1,19 @@
 // Statements that compare G/N with G, and the search for counterexamples.
 import random
 import ./exercises { pick }
-import ./group { Element }
+import ./group { Element, Group }
+import ./letters { Unknowns }
+import ./names { unknowns }
 import ./quotient { Quotient }
 
-pub table Statement | text: Str {
-  orders_are_kept   | "If x is not in N, then xN has the same order as x."
-  commuting_lifts   | "If xN and yN commute, then so do x and y."
+pub type Statement = orders_are_kept | commuting_lifts
+
+pub fn Statement.text(self, group: Group) -> Text {
+  Unknowns { x, y, .. } = unknowns(group)
+  match self {
+    :orders_are_kept => "If {x} is not in N, then {x}N has the same order as {x}."
+    :commuting_lifts => "If {x}N and {y}N commute, then so do {x} and {y}."
+  }
 }
 
 // What each statement means. It's written from the words above, and knows nothing of the search.

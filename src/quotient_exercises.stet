@@ -4,7 +4,7 @@ import ./conjugacy { conjugate }
 import ./element_exercises { from_cycles, powers_text }
 import ./exercises { Exercise, pick }
 import ./group { Element, identity }
-import ./names { generator_name, name, product_text, set_text, worked }
+import ./names { generator_name, name, product_text, set_text, unknowns, worked }
 import ./quotient { Coset, Quotient }
 import ./quotient_counterexamples { Counterexample, Statement, is_genuine, is_true_of }
 
@@ -37,8 +37,10 @@ pub fn product(quotient: Quotient, left: Coset, right: Coset) -> Exercise {
 
 fn show_normal(quotient: Quotient) -> Exercise {
   (whole, members) = (quotient.whole.group, quotient.members(identity))
+  unknown = unknowns(whole)
   var answer: List<Text> = [
-    "Work out xhx⁻¹ for each generator x, and each h in {described(quotient, identity)}.",
+    "Work out {unknown.conjugate()} for each generator {unknown.x}, "
+      + "and each {unknown.h} in {described(quotient, identity)}.",
   ]
   for position in 0..whole.expansion.generators.size {
     (letter, x) = (generator_name(whole, position), whole.generator(position))
@@ -52,7 +54,7 @@ fn show_normal(quotient: Quotient) -> Exercise {
 
   answer.push(
     "Every result is in N. Any element of G is a product of generators, so conjugating by it "
-      + "keeps each h in N too. So N is normal."
+      + "keeps each {unknown.h} in N too. So N is normal."
   )
 
   Exercise {
@@ -96,16 +98,20 @@ fn multiply_twice(quotient: Quotient, first: Factors, second: Factors) -> Exerci
 fn ask_for_counterexamples(quotient: Quotient, edit rng: random.Rng) -> List<Exercise> {
   // A counterexample is asked for whenever there is one, and never to a statement that's true.
   claim result.map(exercise => exercise.question)
-    == Statement.all.filter(statement => not is_true_of(quotient, statement)).map(question_about)
+    == Statement.all
+      .filter(statement => not is_true_of(quotient, statement))
+      .map(statement => question_about(quotient, statement))
 
   var chosen = List<Exercise>()
   for done, statement in Statement.all {
     invariant chosen.map(exercise => exercise.question)
-      == Statement.all[..done].filter(each => not is_true_of(quotient, each)).map(question_about)
+      == Statement.all[..done]
+        .filter(each => not is_true_of(quotient, each))
+        .map(each => question_about(quotient, each))
 
     if quotient_counterexamples.find(quotient, statement, edit rng) is some(example) {
       chosen.push(Exercise {
-        question: question_about(statement),
+        question: question_about(quotient, statement),
         answer: explain(quotient, example),
       })
     }
@@ -114,29 +120,32 @@ fn ask_for_counterexamples(quotient: Quotient, edit rng: random.Rng) -> List<Exe
   chosen
 }
 
-fn question_about(statement: Statement) -> Text {
-  "Find a counterexample to this statement: “{statement.text}”"
+fn question_about(quotient: Quotient, statement: Statement) -> Text {
+  "Find a counterexample to this statement: “{statement.text(quotient.whole.group)}”"
 }
 
 fn explain(quotient: Quotient, example: Counterexample) -> List<Text> {
   proved require is_genuine(quotient, example)
 
   (whole, factor) = (quotient.whole.group, quotient.lattice.group)
+  unknown = unknowns(whole)
+  (x_coset, y_coset) = ("{unknown.x}N", "{unknown.y}N")
   match example {
     :other_order(x) => {
       coset = quotient.coset_of[x]
       [
-        "Take x = {name(whole, x)}, which isn't in {described(quotient, identity)}.",
-        "In G, {powers_text(whole, x, "x")}, so x has order {whole.powers(x).size}.",
-        "But in G/N, {powers_text(factor, coset, "xN")}, so xN has order {factor.powers(coset).size}.",
+        "Take {unknown.x} = {name(whole, x)}, which isn't in {described(quotient, identity)}.",
+        "In G, {powers_text(whole, x, unknown.x)}, so {unknown.x} has order {whole.powers(x).size}.",
+        "But in G/N, {powers_text(factor, coset, x_coset)}, so {x_coset} has order {factor.powers(coset).size}.",
       ]
     }
     :not_commuting(x, y) => {
       (left, right) = (quotient.coset_of[x], quotient.coset_of[y])
       [
-        "Take x = {name(whole, x)} and y = {name(whole, y)}, so that xN = {name(factor, left)} and yN = {name(factor, right)}.",
+        "Take {unknown.x} = {name(whole, x)} and {unknown.y} = {name(whole, y)}, "
+          + "so that {x_coset} = {name(factor, left)} and {y_coset} = {name(factor, right)}.",
         "The cosets commute: {worked(factor, left, right)} and {worked(factor, right, left)}.",
-        "But xy = {worked(whole, x, y)}, and yx = {worked(whole, y, x)}.",
+        "But {unknown.xy()} = {worked(whole, x, y)}, and {unknown.yx()} = {worked(whole, y, x)}.",
       ]
     }
   }

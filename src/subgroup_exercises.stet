@@ -6,7 +6,7 @@ import ./exercises { Exercise, pick }
 import ./generation { rounds }
 import ./group { Element, Group, identity }
 import ./lattice { Lattice, SubgroupId }
-import ./names { group_name, identity_name, list_text, name, set_text, setting }
+import ./names { group_name, identity_name, list_text, name, set_text, setting, unknowns }
 
 // More cosets than this are tedious to write out.
 const most_cosets = 6
@@ -85,14 +85,16 @@ fn centralizer(lattice: Lattice, x: Element) -> Exercise {
   group = lattice.group
   class = conjugacy.class_of(group, x)
   (commuting, starts, conjugates) = (class.centralizer, class.conjugators, class.members)
+  unknown = unknowns(group)
   Exercise {
-    question: "Find the centralizer and the conjugacy class of x = {name(group, x)}{setting(group)}.",
+    question: "Find the centralizer and the conjugacy class of {unknown.x} = {name(group, x)}{setting(group)}.",
     answer: [
-      "The row and the column of x agree just at {set_text(group, commuting)}, "
+      "The row and the column of {unknown.x} agree just at {set_text(group, commuting)}, "
         + "so the centralizer is {lattice.label(lattice.id_of(commuting))}.",
       "Each of its left cosets gives one conjugate, so there are "
         + "{group.order()} / {commuting.size} = {starts.size}.",
-      "Taking y = {list_text(group, starts)} in turn, yxy⁻¹ gives the class {set_text(group, conjugates)}.",
+      "Taking {unknown.y} = {list_text(group, starts)} in turn, "
+        + "{unknown.yx()}{unknown.y}⁻¹ gives the class {set_text(group, conjugates)}.",
     ],
   }
 }
