@@ -18,7 +18,7 @@ pub fn Unknowns.yx(self) -> Text { "{@y}{@x}" }
 pub fn Unknowns.conjugate(self) -> Text { "{@x}{@h}{@x}⁻¹" }
 
 // Why a name would mean two different elements. The numbers are generators' positions.
-pub type Clash = with_identity(Int) | between(Int, Int)
+pub type Clash = with_identity(Int) | between(Int, Int, letter: Text)
 
 pub fn Letters.usual(count: Size) -> Letters {
   Letters {
@@ -69,7 +69,7 @@ fn refuse_clashes(letters: [Text], generators: [Permutation]) {
   for position, letter in letters {
     if letter == "e" and generators[position] != identity() { fail Clash.with_identity(position) }
     if first_use.get(letter) is some(first) {
-      if generators[first] != generators[position] { fail Clash.between(first, position) }
+      if generators[first] != generators[position] { fail Clash.between(first, position, letter) }
     } else {
       first_use[letter] = position
     }

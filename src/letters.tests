@@ -15,9 +15,10 @@ test "a generator with no chosen letter keeps the one for its position" {
 }
 
 test "a letter can't stand for two different permutations" {
-  expect assigned("rsr", "(123); (12); (45)") fails Clash.between(0, 2)
-  expect assigned(each("b_", "_a"), "(123); (12)") fails Clash.between(0, 1)
-  expect assigned("b_", "(123); ()") fails Clash.between(0, 1)
+  expect assigned("rsr", "(123); (12); (45)") fails Clash.between(0, 2, "r")
+  expect assigned("b_", "(123); (12)") fails Clash.between(0, 1, "b")
+  expect assigned("_a", "(123); (12)") fails Clash.between(0, 1, "a")
+  expect assigned("b_", "(123); ()") fails Clash.between(0, 1, "b")
   expect assigned("re", "(123); (12)") fails Clash.with_identity(1)
 }
 

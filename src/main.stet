@@ -3,18 +3,19 @@ import io
 import system
 import ./conjugacy
 import ./expansion
-import ./group
+import ./group { Group }
 import ./lattice { Lattice, SubgroupId }
+import ./letters { Clash, Letters }
 import ./names { name, product_text, unknowns }
 import ./normal
 import ./normal_list
-import ./notation
+import ./notation { Generator }
 import ./page
-import ./permutation { Permutation }
 import ./quotient { NotNormal, Quotient }
 
 // Writes a handout, as an HTML page, about the group that some permutations generate.
 // Write each as cycles, "(1 2 3)(4 5)", or as a rearranged list, "2 3 1 5 4".
+// To choose its letter, put a small Latin or Greek one and = in front: "r=(1 2 3 4)" "σ=2 1".
 data Options {
   permutations: Arguments,
   out: cli.File?,    // save the page here, instead of printing it
@@ -33,18 +34,39 @@ Options is cli.Cli {
 type Failure =
   | too_many_elements
   | unreadable(Text, notation.Mistake)
+  | clashing_letters(reason: Text)
   | no_such_subgroup(Text)
   | not_normal(reason: Text)
   | not_written(io.Error)
 
-fn parse_all(arguments: [Text]) -> List<Permutation> {
-  arguments.map(text => notation.parse(text) catch e { fail Failure.unreadable(text, e) })
+fn parse_all(arguments: [Text]) -> List<Generator> {
+  arguments.map(text => notation.parse_generator(text) catch e { fail Failure.unreadable(text, e) })
+}
+
+fn read_group(arguments: [Text]) -> Group {
+  given = parse_all(arguments)
+  generators = given.map(generator => generator.permutation)
+  assigned = Letters(given.map(generator => generator.letter), generators) catch clash {
+    fail Failure.clashing_letters(why_letters_clash(arguments, clash))
+  }
+
+  var generated = group.generate(generators) catch _ { fail Failure.too_many_elements }
+  generated.rename(assigned)
+  generated
+}
+
+fn why_letters_clash(arguments: [Text], clash: Clash) -> Text {
+  match clash {
+    :with_identity(position) =>
+      "can't use \"{arguments[position]}\": e is the identity's name. Choose another letter"
+    :between(first, second, letter) =>
+      "\"{arguments[first]}\" and \"{arguments[second]}\" would both be called {letter}. "
+        + "Choose another letter for one of them"
+  }
 }
 
 fn run(options: Options) {
-  generators = parse_all(options.permutations)
-  generated = group.generate(generators) catch _ { fail Failure.too_many_elements }
-  text = write(Lattice(generated), options)
+  text = write(Lattice(read_group(options.permutations)), options)
   io.save_or_print(options.out?.path(), add => add(text)) catch e { fail Failure.not_written(e) }
 }
 
@@ -83,6 +105,7 @@ fn main() -> u8 {
       :too_many_elements =>
         report(1, "these permutations make more than {expansion.max_order} elements")
       :unreadable(text, mistake) => report(2, "can't read \"{text}\": {mistake.message()}")
+      :clashing_letters(reason) => report(2, reason)
       :no_such_subgroup(text) => report(
         2,
         "G has no subgroup called \"{text}\". Give a label from its handout, or centre or commutator",

@@ -1,5 +1,5 @@
 // Reads and writes permutations as a lecturer does: as cycles, such as (1 2 3)(4 5), or as a
-// rearranged list, such as 2 3 1 5 4.
+// rearranged list, such as 2 3 1 5 4. A generator may have a letter in front, as in r=(1 2 3).
 import unicode
 import ./permutation { Permutation, identity }
 
@@ -11,6 +11,8 @@ pub type Mistake =
   | repeated(Int)
   | missing(Int)
   | ambiguous(Text)
+  | not_a_letter
+  | nothing_after_equals
 
 pub fn Mistake.message(self) -> Text {
   match self {
@@ -22,7 +24,20 @@ pub fn Mistake.message(self) -> Text {
     :repeated(point) => "{point} appears twice"
     :missing(point) => "{point} is missing from the list. For a cycle, write brackets: (1 2 3)"
     :ambiguous(word) => "({word}) could be one point or several. Space it out, or leave it out"
+    :not_a_letter => "there has to be one small letter before the =, from a to z or from α to ω"
+    :nothing_after_equals => "there has to be a permutation after the =, as in r=(1 2 3)"
   }
+}
+
+pub data Generator { letter: Text?, permutation: Permutation }
+
+pub fn parse_generator(text: Str) -> Generator {
+  (before, some(after)) = text.cut('=')
+    else return Generator { letter: none, permutation: parse(text) }
+  letter = unicode.trim(before)
+  if letter.char_list() is not ['a'..='z' | 'α'..='ω'] { fail Mistake.not_a_letter }
+  if trim_separators(after).is_empty() { fail Mistake.nothing_after_equals }
+  Generator { letter, permutation: parse(after) }
 }
 
 pub fn parse(text: Str) -> Permutation {

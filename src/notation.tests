@@ -33,6 +33,26 @@ expect parse(each("(1 2)(2 3)", "(2 1 2)", "2 2 1")) fails Mistake.repeated(2)
 expect parse("1 2 4") fails Mistake.missing(3)
 expect parse("(3 4)(12)") fails Mistake.ambiguous("12")
 
+test "a letter and = may stand before any form, with any spaces around them" {
+  letter = each("a", "z", "α", "ς", "ω")
+  space = each("", " ", "\u{a0}\t")
+  written = each("(1 2 3)", "(123),", "2 3 1", "[2,3,1]")
+  expect parse_generator("{space}{letter}{space}={space}{written}")
+    == Generator { letter, permutation: parse("(1 2 3)") }
+}
+
+expect parse_generator("(12)") == Generator { letter: none, permutation: parse("(1 2)") }
+
+test "nothing but one small Latin or Greek letter will do" {
+  // The last four are the characters on either side of the two alphabets.
+  name = each("| |rho|R|2|r s|r,|(1 2)|Σ|é|σ\u{301}|ϕ|µ|`|\{|ΰ|ϊ".split('|').list())
+  expect parse_generator("{name}=(1 2)") fails Mistake.not_a_letter
+}
+
+expect parse_generator(each("s=", "s = ", "s=,")) fails Mistake.nothing_after_equals
+expect parse_generator(each("r==(1 2)", "r=s=(1 2)")) fails Mistake.unmatched_brackets
+expect parse_generator("r=(1 1)") fails Mistake.repeated(1)
+
 // What the lecturer is shown: the permutation, or why it's refused.
 fn outcome(text: Str) -> Text {
   tidied(text) catch mistake { mistake.message() }
