@@ -55,8 +55,8 @@
   number can't have a space between its thousands.
 - The empty set isn't a subgroup. Subgroups are numbered from the smallest up.
 - A subgroup's layer is the number of prime factors in its order, and its color shows the order.
-- A table that's too wide for the page is split into parts, each with all the rows. That goes by the width
-  of its names, so it's sooner if I choose a wide letter such as m or ω.
+- A table that's too wide for the page is split into parts, each with all the rows. That goes by an
+  estimate of its names' width, so it can be sooner if I choose one of the wide letters m, w, φ, ψ and ω.
 - An exercise that would be pointless in the group is left out, so the trivial group has none. A statement
   that's true of the group isn't mentioned, and each one that's false gets an exercise.
 - The seed is 1 unless it's given, and it's printed beside the exercises. It changes nothing above them.

@@ -6,7 +6,12 @@ import ./permutation { Permutation, identity }
 // The identity is e, the exercises' unknowns are x, y and z, and i, l and o look like digits.
 const alphabet: Str = "abcdfghjkmnpqrstuvw"
 
-pub type Letters { pub readonly of_generators: List<Text>, pub readonly unknowns: Unknowns }
+pub type Letters {
+  pub readonly of_generators: List<Text>,
+  // Those of them that the lecturer chose.
+  pub readonly chosen: List<Text>,
+  pub readonly unknowns: Unknowns,
+}
 
 // What the text calls any two elements, and any member of a subgroup.
 pub data Unknowns { x: Text = "x", y: Text = "y", h: Text = "h" }
@@ -23,6 +28,7 @@ pub type Clash = with_identity(Int) | between(Int, Int, letter: Text)
 pub fn Letters.usual(count: Size) -> Letters {
   Letters {
     of_generators: List.filled_by(count, position => usual_letter(position, count)),
+    chosen: [],
     unknowns: Unknowns {},
   }
 }
@@ -40,7 +46,11 @@ pub fn Letters.new(chosen: [Text?], generators: [Permutation]) -> Letters {
 
   // A seventh generator is h by its position, and handouts with no chosen letters mustn't change.
   h = if chosen.has(some("h")) { free_member(of_generators) } else { "h" }
-  Letters { of_generators, unknowns: Unknowns { x, y, h } }
+  Letters {
+    of_generators,
+    chosen: chosen.filter_map(letter => letter),
+    unknowns: Unknowns { x, y, h },
+  }
 }
 
 // The last resort, here and below, is a capital, which no generator can have.

@@ -117,8 +117,33 @@ const most_roomy_rows = 12
 const roomy_width = 80
 const dense_width = 110
 
+// These letters overrun that estimate. A table that has none is split as it is with the usual ones.
+const wide_letters: Str = "mwφψω"
+
+// In hundredths of an em, about as DejaVu Serif has them. It's the widest of the page's fonts.
+table char_width(char: Char) -> Int {
+  'm'                             => 95
+  'N' or 'w' or 'φ' or 'ψ' or 'ω' => 86
+  'a'..='z' or 'α'..='ω'          => 64
+  else                            => 40
+}
+
+// In the same units: the room that each of the page's characters stands for, and a cell's padding.
+const room_per_char = 55
+const cell_padding = 80
+
+fn measured_columns(labels: [Text], page_width: Int) -> Int {
+  widths = labels.map(label => label.char_list().sum(char_width))
+  widest = widths.max() else panic("a group isn't empty")
+  page_width * room_per_char / (widest + cell_padding)
+}
+
 // Splits the columns into equal parts that each fit across the page, beside the rows' names.
-fn column_parts(labels: [Text], page_width: Int) -> List<List<Element>> {
+fn column_parts(
+  labels: [Text],
+  page_width: Int,
+  has_wide_letters: Bool = false,
+) -> List<List<Element>> {
   // Together the parts have every column once, in order.
   claim result.flat_map(part => part) == range_list(0, labels.size)
   claim every part in result { part.size > 0 }
@@ -127,7 +152,9 @@ fn column_parts(labels: [Text], page_width: Int) -> List<List<Element>> {
   sizes = labels.map(label => label.char_count() + label.count("N"))
   longest = sizes.max() else panic("a group isn't empty")
   column_width = max(longest, 3) + 2
-  most_columns = max(page_width / column_width - 1, 1)
+  var fitting = page_width / column_width
+  if has_wide_letters { fitting = min(fitting, measured_columns(labels, page_width)) }
+  most_columns = max(fitting - 1, 1)
   part_size = labels.size.ceil_div(labels.size.ceil_div(most_columns))
   split_range(labels.size, part_size)
 }
@@ -151,7 +178,8 @@ fn split_range(count: Size, part_size: Int) -> List<List<Element>> {
 fn multiplication_table(group: Group) -> Html {
   labels = group.elements().map(x => name(group, x))
   is_dense = group.order() > most_roomy_rows
-  parts = column_parts(labels, if is_dense { dense_width } else { roomy_width })
+  has_wide_letters = group.letters.chosen.any(letter => wide_letters.contains(letter))
+  parts = column_parts(labels, if is_dense { dense_width } else { roomy_width }, has_wide_letters)
   tables: List<Html> = parts.map(columns => table_part(group, labels, columns, is_dense))
   note = if parts.size > 1 { " The columns are split into {parts.size} parts." } else { "" }
   unknown = unknowns(group)

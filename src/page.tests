@@ -134,3 +134,16 @@ fn with_other_unknowns(page: Str) -> Text {
 
   changed + word
 }
+
+fn part_count(sample: Sample, chosen: Str) -> Int {
+  multiplication_table(sample.lettered(chosen)).into_text().count("<table")
+}
+
+// In DejaVu Serif, A4's table in one part would be 206 mm wide with m and w, and the page has room
+// for 180. With ω and r it would be 175 mm, which is too close for an estimate that ignores bold
+// type.
+test "wide letters split a table that would reach the edge of the page" {
+  expect part_count(:a4, each("__", "στ", "ij")) == 1
+  expect part_count(:a4, each("mw", "ωr")) == 2
+  expect part_count(:d4, "mw") == 1
+}
