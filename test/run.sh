@@ -21,7 +21,15 @@ expect_exit 0 "(1 2 3 4)" "(1 3)" --normal
 grep -qxF 'H₂ (order 2, quotient abelian, centre, commutator): e, a²' out
 expect_exit 0 "(1 2 3 4)" "(1 3)" --quotient H2 -o quotient.html
 grep -qF 'A quotient G/N of order 4' quotient.html
+expect_exit 0 "r=(1 2 3 4)" "s=(1 3)" -o square.html
+grep -qF 'r = (1 2 3 4), s = (1 3)' square.html
+expect_exit 0 "σ=2 3 1 4" "(1 2)(3 4)" --normal
+grep -qF 'e, b, σ²bσ, σbσ²' out
 
+expect_exit 2 "rho=(1 2 3)" "s=(1 2)" -o refused.html
+grep -qF 'rho=(1 2 3)' err
+[ ! -e refused.html ]
+expect_exit 2 "$(printf '\317=(1 2)')"
 expect_exit 1 "(1 2 3 4 5)" "(1 2)"
 grep -qF 'more than 60 elements' err
 expect_exit 2 "(1 2"
@@ -39,6 +47,8 @@ expect_exit 0 "$longest"
 grep -qF 'A group of order 60' out
 expect_exit 0 "$longest" --quotient H1
 grep -qF 'A quotient G/N of order 30' out
+expect_exit 0 "ω=$longest" --quotient H1
+grep -qF '<b>ω²⁹N</b>' out
 
 # The most normal subgroups.
 expect_exit 0 "(1 2)" "(3 4)" "(5 6)" "(7 8)" "(9 10)" --quotient e --normal
@@ -49,4 +59,7 @@ expect_exit 0 $(seq 5000 | sed 's/.*/(12345) (12)(34)/')
 grep -qF 'G has 59 subgroups.' out
 expect_exit 0 $(seq 2500 | sed 's/.*/(12345) (678) (12)(35)(67) (9,10)/') --quotient commutator
 grep -qF 'The inverse of g₁₀₀₀₀ is g₄' out
+expect_exit 0 $(seq 5000 | sed 's/.*/x=(12345) (12)(34)/')
+grep -qF '<b>xg₂</b>' out
+grep -qF 'row u and column v' out
 expect_exit 1 $(seq 20000 | sed 's/.*/(&,99999)/')
