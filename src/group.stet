@@ -84,6 +84,7 @@ pub fn generate(generators: [Permutation]) -> Group {
 
 pub fn Group.rename(edit self, take letters: Letters) {
   require letters.of_generators.size == @expansion.generators.size
+  claim identical(self, Group { ..old self, letters: old letters })
 
   @letters = letters
 }

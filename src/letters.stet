@@ -37,6 +37,27 @@ pub fn Letters.usual(count: Size) -> Letters {
 pub fn Letters.new(chosen: [Text?], generators: [Permutation]) -> Letters {
   require chosen.size == generators.size
 
+  // Each generator has the letter that was chosen for it, or else the one for its position.
+  claim if succeeds {
+    result.of_generators.size == chosen.size and every position, letter in result.of_generators {
+      letter == (chosen[position] else usual_letter(position, chosen.size))
+    }
+  }
+
+  // The harm to rule out: a letter that means two things.
+  claim if succeeds { are_unambiguous(result.of_generators, generators) }
+
+  // The capitals are free too, since no argument can choose one.
+  claim if succeeds {
+    Unknowns { x, y, h } = result.unknowns
+    (x == "X" or not result.of_generators.has(x))
+      and (y == "Y" or not result.of_generators.has(y))
+      and (h == "Z" or not chosen.has(some(h)))
+      and x != y
+      and y != h
+      and h != x
+  }
+
   of_generators = List.filled_by(
     chosen.size,
     position => chosen[position] else usual_letter(position, chosen.size),
@@ -72,11 +93,25 @@ fn usual_letter(position: Int, generator_count: Int) -> Text {
   alphabet[position..position + 1]
 }
 
+// Whether e stands only for the identity, and no letter stands for two different permutations.
+spec fn are_unambiguous(letters: [Text], generators: [Permutation]) -> Bool {
+  letters.size <= generators.size
+    and (every i, letter in letters { letter != "e" or generators[i] == identity() })
+    and every i in 0..letters.size, j in 0..letters.size {
+      letters[i] != letters[j] or generators[i] == generators[j]
+    }
+}
+
 fn refuse_clashes(letters: [Text], generators: [Permutation]) {
   require letters.size == generators.size
+  claim succeeds == are_unambiguous(letters, generators)
 
   var first_use = Map<Text, Int>()
   for position, letter in letters {
+    invariant are_unambiguous(letters[..position], generators)
+    invariant every used, first in first_use { 0 <= first < position and letters[first] == used }
+    invariant every earlier in letters[..position] { first_use.has(earlier) }
+
     if letter == "e" and generators[position] != identity() { fail Clash.with_identity(position) }
     if first_use.get(letter) is some(first) {
       if generators[first] != generators[position] { fail Clash.between(first, position, letter) }
