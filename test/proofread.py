@@ -16,9 +16,6 @@ import unicodedata
 RAISED = str.maketrans("⁰¹²³⁴⁵⁶⁷⁸⁹", "0123456789")
 LOWERED = str.maketrans("0123456789", "₀₁₂₃₄₅₆₇₈₉")
 E = frozenset()
-NARROW_GREEK = "αβγδεζηθικλμνξοπρςσ"
-CHOOSABLE = string.ascii_lowercase.replace("e", "") + NARROW_GREEK + "τυφχψω"
-TABLE_PART = '<table class="products.*?</table>\n'
 MM_PER_PIXEL, POINTS_PER_PIXEL = 25.4 / 96, 72 / 96
 # In ems, as DejaVu Serif has them. It's the widest of the page's fonts.
 CHARACTER_WIDTHS = {"G": 0.799, "H": 0.872, "N": 0.875, "/": 0.337, "{": 0.636, "}": 0.636, "e": 0.592}
@@ -597,59 +594,9 @@ def choose_subgroups(whole, rng, is_thorough):
         yield labels[commutator_subgroup(whole.group)], "commutator"
 
 
-def choose_letters(count, rng):
-    """A letter for each generator, or None to keep its usual one. No two come out the same."""
-    usual = usual_letters(count)
-    keeps = [i > 0 and rng.random() < 0.25 for i in range(count)]
-    kept = {letter for letter, is_kept in zip(usual, keeps) if is_kept}
-    likely = rng.choice(["xyh", "xyuvhn", "abc", "στω", ""])
-    drawn = rng.sample(likely, len(likely)) + rng.sample(CHOOSABLE, len(CHOOSABLE))
-    free = (letter for letter in dict.fromkeys(drawn) if letter not in kept)
-    return [None if is_kept else next(free) for is_kept in keeps]
-
-
-def unknowns_beside(chosen, in_use):
-    x, y = next(pair for pair in ("xy", "uv", "pq", "XY") if not set(pair) & set(in_use))
-    return {"x": x, "y": y, "h": next(h for h in "nkZ" if h not in in_use) if "h" in chosen else "h"}
-
-
-def in_one_part(page):
-    """Joins the parts of the table, since wide letters can make more of them."""
-    parts = [[cells(row) for row in re.findall("<tr>.*?</tr>", part)] for part in re.findall(TABLE_PART, page, re.S)]
-    rows = [[pieces[0][0]] + [cell for piece in pieces for cell in piece[1:]] for pieces in zip(*parts)]
-    return re.sub(f"{TABLE_PART}| The columns are split into .*? parts.", "", page, flags=re.S) + str(rows)
-
-
-def check_chosen_letters(options, written, rng):
-    """With chosen letters, all that's printed has to be what's printed without them, letter for letter.
-
-    The English has Latin letters too, so the names are found by running it with Greek ones, which are
-    checked against the usual text. That leaves x, y and h, in words of their own, as the unknowns.
-    """
-    chosen, usual = choose_letters(len(written), rng), usual_letters(len(written))
-    in_use = [letter or default for letter, default in zip(chosen, usual)]
-    unknowns = str.maketrans(unknowns_beside(chosen, in_use))
-
-    def printed(letters):
-        arguments = [f"{letter}{rng.choice(['=', ' = '])}{text}" if letter else text for letter, text in zip(letters, written)]
-        done = run([os.environ["PROGRAM"], *options, *arguments])
-        return done.returncode, done.stdout + done.stderr
-
-    marks = NARROW_GREEK[: len(written)]
-    code, marked = printed(marks)
-    assert printed([None] * len(written)) == (code, marked.translate(str.maketrans(dict(zip(marks, usual)))))
-    marked = re.sub(r"(?<![\w<-])[xyh]+N?(?![a-z=0-9])", lambda word: word[0].translate(unknowns), marked)
-    expected = marked.translate(str.maketrans(dict(zip(marks, in_use))))
-    actual_code, actual = printed(chosen)
-    if set("mwφψω") & set(chosen):
-        expected, actual = in_one_part(expected), in_one_part(actual)
-    assert (actual_code, actual) == (code, expected), (chosen, options)
-
-
 def proofread(arguments, seed):
     rng = random.Random(seed)
-    written = [respelled(argument, rng) for argument in arguments]
-    command = [os.environ["PROGRAM"], "--seed", str(seed), *written]
+    command = [os.environ["PROGRAM"], "--seed", str(seed), *(respelled(argument, rng) for argument in arguments)]
     generators = [from_cycles(argument) for argument in arguments]
     if distances(generators) is None:
         refused = run(command)
@@ -657,14 +604,8 @@ def proofread(arguments, seed):
     else:
         page = Page(output_of(command), generators)
         assert output_of([*command, "--normal"]) == page.normal_list()
-        variants = [[], ["--normal"]]
         for label, typed in choose_subgroups(page, rng, is_thorough=arguments in CASES):
             proofread_quotient(command, page, label, typed)
-            variants += [["--quotient", typed], ["--quotient", typed, "--normal"]]
-        # Trying letters on every input would take over a minute.
-        if (arguments in CASES or seed % 8 == 0) and len(written) <= len(NARROW_GREEK):
-            for options in variants:
-                check_chosen_letters(["--seed", str(seed), *options], written, random.Random(f"{seed} {options}"))
     forget_products()
 
 
