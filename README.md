@@ -14,10 +14,20 @@ Build it with `stet build -o tmp/handouts`. Then:
     tmp/handouts "2 3 1 4" "2 1 4 3" --seed 7 --no-answers -o students.html
     tmp/handouts "(1 2 3 4)" "(1 3)" --normal
     tmp/handouts "(1 2 3 4)" "(1 3)" --quotient H2 -o quotient.html
+    tmp/handouts "r=(1 2 3 4)" "s=(1 3)" -o square.html
 
 Write each permutation in quotes, as disjoint cycles, or as the list of where 1, 2, 3 and so on go.
 Commas will do for spaces, except between two cycles, and `"(123)(45)"` works too. Products are read from
 right to left.
+
+The generators are called a, b, c and so on. To choose a letter, put it and `=` before the permutation, as in
+`"r=(1 2 3 4)"` or `"σ = 2 3 1"`. It's one small letter, from a to z or from α to ω, and it's used on the page,
+in the list and in messages, so a²b becomes r²s. The other generators keep the letters for their positions.
+Nothing is reordered or renumbered, and a seed sets the same exercises.
+
+A letter can't mean two things. So e is kept for the identity, and two different permutations can't share a
+letter, as they would in `"b=(1 2 3)" "(1 2)"`. If you choose x, y or h, the page calls its unknowns something
+else, such as u, v and n. The wide letters m, w, φ, ψ and ω may split the table into more parts.
 
 | Option | What it does |
 |-|-|
@@ -36,8 +46,8 @@ A quotient's page opens with G's elements and the cosets of N, and goes on with 
 exercises of G/N. Unless N is {e} or G, up to four exercises on the quotient itself come last. With both
 options, the list is that of G/N.
 
-It exits with 1 if there are more than sixty elements, 2 if it can't read an argument or G has no such
-subgroup, 3 if it can't write the page, and 4 if N isn't normal.
+It exits with 1 if there are more than sixty elements, 2 if it can't read an argument, can't use a letter or
+G has no such subgroup, 3 if it can't write the page, and 4 if N isn't normal.
 
 A wide diagram scrolls on screen, and is shrunk to one sideways sheet in print. Its names are then in at
 least 8-point type with up to sixty subgroups, 7-point with up to eighty, and 5-point with up to a hundred.
@@ -46,8 +56,8 @@ A quotient's labels need wider boxes, so its three sizes are 6, 5 and 4 points.
 
 ## What's proved
 
-These hold of what the program works out. The proofs start once the arguments have been read as cycles
-of numbers, and they stop before anything is written as text.
+These hold of what the program works out. The proofs start once the arguments have been read as letters
+and cycles of numbers, and they stop before anything is written as text.
 
 **The group**
 - A permutation does just what its cycles say, and cycles that repeat a point are refused.
@@ -56,6 +66,14 @@ of numbers, and they stop before anything is written as text.
 - The product that names an element multiplies out to it, and no shorter one does.
 - Each entry of the table is the true product, and each row and column has each element exactly once.
 - The parts of a split table hold every column once, in order.
+
+**The letters**
+- Each generator gets the letter that was chosen for it, if there is one.
+- The check for clashes refuses the letters exactly when one would stand for two different permutations, or e
+  for anything but the identity. Letters that are accepted have no such clash.
+- The letters that are picked for the three unknowns differ. Unless they're the capitals X, Y and Z, none is a
+  chosen letter, and the two that stand in for x and y aren't any generator's.
+- Giving a group its letters leaves its elements, their shortest products and its table as they were.
 
 **The subgroups**
 - Every subgroup is found, once, and nothing else is.
@@ -96,9 +114,11 @@ checked as it runs. If one of those checks failed, it would stop and write no ha
 ## What's only tested
 
 - Reading the text of a permutation, turning a rearranged list into cycles, and the exit codes.
+- Reading a letter and refusing any other name, such as a capital, and which letter each position gets.
+- That the letters appear everywhere, and change nothing else in the text, the labels, the diagram or the exercises.
 - Which subgroup the N in `--quotient N` means, and whether a quotient is trivial, cyclic, abelian or nonabelian.
 - That a coset is named after its first member, and that the cosets and their subgroups keep G's order.
-- That a name is the first in the alphabet among the shortest, and that subgroups are numbered from the
+- That the generators' order decides among the shortest names, and that subgroups are numbered from the
   smallest up.
 - The rest of the layout: each box's layer and color, that boxes don't overlap, that each label fits its
   box, that a line climbs clear of every other box, and the size that the styles give the diagram on paper.
@@ -114,4 +134,6 @@ test/proofread.py runs the built program on about 450 sets of permutations, writ
 notations, and checks the finished pages against arithmetic of its own. They include about two hundred
 different groups, with every order from 1 to 60, and groups of every order from 61 to 70, which have to be
 refused. For each group it also checks the list of normal subgroups, a quotient's page and list, and the
-refusal of a subgroup that isn't normal, if there is one. Nothing tests how a browser lays out or prints the page.
+refusal of a subgroup that isn't normal, if there is one. test/letters.py runs about ninety sets with and
+without chosen letters, and compares the pages, lists and refusals letter for letter. Nothing tests how a
+browser lays out or prints the page.
