@@ -56,23 +56,25 @@ A quotient's labels need wider boxes, so its three sizes are 6, 5 and 4 points.
 
 ## What's proved
 
-These hold of what the program works out. The proofs start once the arguments have been read as letters
-and cycles of numbers, and they stop before anything is written as text.
+These hold of the program's calculations. Reading your arguments, passing them to those calculations, and
+writing the results as text are only tested.
 
 **The group**
 - A permutation does just what its cycles say, and cycles that repeat a point are refused.
-- Expanding the permutations always ends, and it refuses them only if they make more than sixty elements.
+- Composing the permutations always ends, and they're refused only if they make more than sixty elements.
 - Otherwise the elements are all the products of the permutations, each once, and there are at most sixty.
 - The product that names an element multiplies out to it, and no shorter one does.
 - Each entry of the table is the true product, and each row and column has each element exactly once.
-- The parts of a split table hold every column once, in order.
+- The parts of a split table hold every column once, in order. That a part fits across the page is only
+  estimated, and with letters such as σ, π and α it can run past the margin.
 
 **The letters**
 - Each generator gets the letter that was chosen for it, if there is one.
 - The check for clashes refuses the letters exactly when one would stand for two different permutations, or e
   for anything but the identity. Letters that are accepted have no such clash.
-- The letters that are picked for the three unknowns differ. Unless they're the capitals X, Y and Z, none is a
-  chosen letter, and the two that stand in for x and y aren't any generator's.
+- The page's three unknowns, usually x, y and h, get three different letters, and none gets a small letter
+  that you chose. The third can still share its letter with a generator that you didn't name, and does when
+  a seventh generator is h.
 - Giving a group its letters leaves its elements, their shortest products and its table as they were.
 
 **The subgroups**
@@ -84,32 +86,33 @@ and cycles of numbers, and they stop before anything is written as text.
 - The list has every normal subgroup once, and nothing else.
 - The centre has just the elements that commute with all the others. The commutator subgroup is the smallest
   one that has every xyx⁻¹y⁻¹.
-- A quotient is made exactly when the subgroup is normal. Otherwise the h that's found is a member, and
+- A quotient is made exactly when N is normal. Otherwise the refusal's example is genuine: h is in N, and
   xhx⁻¹ isn't.
 - Each element of G is in exactly one coset, no coset is empty, and x and y share one just when y is in xN.
 - Whichever members of two cosets are multiplied, the result is in the coset that the table gives. Each row
   and column of that table has each coset exactly once.
-- The element that's chosen to name a coset is one of its members. A subgroup of G/N gets the number of the
-  subgroup of G that its cosets make up.
+- The element that's chosen to name a coset is one of its members.
+- A subgroup of G/N is matched with the subgroup of G that its cosets make up. That the two then show the
+  same number, as H₆/N and H₆ do, is only tested.
 - What's said here of the subgroups and the exercises holds in G/N as well.
 
 **The exercises**
-- For each of the seven statements, a counterexample is asked for exactly when the statement is false of
-  this group, and the one behind the answer is genuine.
-- The same goes for the two statements that compare G/N with G. Leaving them out just when N is {e} or G
-  is only tested.
+- The program knows seven statements, such as "Every subgroup is normal". It asks for a counterexample to
+  one exactly when it's false of this group, and the counterexample in the answer is genuine.
+- The same goes for two more statements, which compare G/N with G. That those are skipped when N is {e} or G,
+  and only then, is only tested.
 - Inverses, powers and orders are right. The x that's found for an equation solves it, and nothing else does.
-- The rounds of multiplying by two elements list the smallest subgroup that has both, with no repeats.
-- A left or right coset has just its own members, each once. The representatives give every left coset
-  once, and their number is the quotient of the two orders.
-- The test of whether a subgroup is normal is right, though it only tries the representatives. Where the
-  answer on normal subgroups of normal subgroups shows a left coset as equal to a right one, it is.
+- The answer on what two elements generate lists the smallest subgroup that has both, with no repeats.
+- A left or right coset has all its members, each once, and no others. A list of the left cosets of H has each
+  one once, and their number is the group's order divided by that of H.
+- The test behind the answer to "Is H normal?" is right. Where an answer shows that K is normal in H, and H
+  in G, the left and right cosets that it calls equal are equal.
 - A centralizer has just the elements that commute with x. A conjugacy class has every conjugate once, and
-  its size is the group's order over the centralizer's.
+  its size is the group's order divided by the centralizer's.
 
-It isn't proved that the program never crashes, or that it always finishes once the permutations have been
-expanded. Indexes, and a few facts about the layout, such as that a line visits every layer on its way, are
-checked as it runs. If one of those checks failed, it would stop and write no handout.
+It isn't proved that the program never crashes, or that it always finishes once it has found the group's
+elements. It makes some checks of its own work as it runs, and if one of those failed, it would stop and write
+no handout.
 
 ## What's only tested
 
