@@ -32,3 +32,36 @@
 
 I also tried the gap that NOTES.md names for (12), which is read as (1 2) even beside `"(12 13)"`. The page's first line
 shows how it was read, so I think that it's harmless.
+
+## 2027-01-07, at 9c91a49
+**I found no bug.** The program hasn't changed since the review above, so its three gaps are still open. The first is
+wider than it says, as shown below.
+
+### What I tried
+- A₅, which the sweep above left out, and its subgroups, from 240 lists of generators. The checks in
+  test/proofread.py found nothing wrong.
+- 215 sets of generators, with every order up to sixty, each with six seeds, for G and for one quotient.
+  `--no-answers` removes only the answers, and a seed changes nothing above the exercises. Two seeds gave G the same
+  exercises only in groups of up to four elements. Chosen letters changed only the letters.
+- Each of those groups again, with all the elements on its own page given back as the generators. The pages were right
+  and the subgroups kept their labels. None took over 0.1 s.
+- The diagrams of S₄, A₄, A₅, SL(2, 3) and a quotient, drawn from their coordinates and looked at. In all 215, no two
+  lines share a bend, and no line bends where another ends. There's still no browser here, so I saw no whole page.
+- The worked answers for three quotients, read by eye. One has so many letters that the unknowns are X, Y and Z.
+- About 110 command lines: LaTeX, GAP and SymPy spellings, two-line notation, powers and products of cycles, a letter
+  for a repeated generator, and options that are mistyped, repeated or missing their values. Each was read as
+  NOTES.md says, or refused. With `-o` given twice, only the last file is written.
+- A save that's cut short by a limit on file size says so, keeps the old file and leaves nothing beside it. I also
+  tried odd file names, a closed or full standard output, and two locales.
+- The tables' widths on 3,744 pages with eight to twenty-five generators, from the styles and DejaVu Serif's metrics.
+
+### For the owner to decide
+1. **A table can run past the right margin with no chosen letters, too.** A tenth generator is m by its position,
+   and a nineteenth is w, but the table makes room for those letters only when they're chosen. Give the pentagon's nine
+   symmetries other than e, and one more permutation, to make A₅:
+   `"(25)(34)" "(12345)" "(15)(24)" "(12)(35)" "(13524)" "(15432)" "(14253)" "(14)(23)" "(13)(45)" "(12)(34)"`.
+   The widest part comes to 184 mm, and the page has room for 180. With `"m=(12)(34)"` last, the names are the same,
+   but there are four parts in place of three, and the widest is 141 mm. Of the pages that I measured, 17 were over
+   180 mm, and the worst was 203 mm. It takes ten to nineteen generators, most of them redundant, so it should be
+   rare. I don't count it as a bug, since NOTES.md says that the split is an estimate, and the ticket says that
+   handouts with no chosen letters have to stay as they were.
