@@ -281,6 +281,33 @@ test "the refusal of a subgroup that isn't normal is in the chosen letters" with
   })
 }
 
+// The square's symmetries other than e and (2 4), which would be seventh.
+const six_symmetries: Str = "'(1 2 3 4)' '(1 4 3 2)' '(1 3)(2 4)' '(1 2)(3 4)' '(1 4)(2 3)' '(1 3)'"
+
+test "a refusal's unknown gives way to a generator that's h by its position" with scenarios {
+  with_tool(() => {
+    stderr = "handouts: H₄ is not normal in G: it has n = g, but with x = a, "
+      + "xnx⁻¹ = a · g · b = h is outside it\n"
+    for (rest, letter) in [("'(2 4)'", "n"), ("'h=(2 4)'", "n"), ("'(2 4)' () () () ()", "Z")] {
+      expect run_command("{six_symmetries} {rest} --quotient H4") == CommandResult {
+        exit_code: 4,
+        stderr: stderr.replace("n =", "{letter} =").replace("xnx", "x{letter}x"),
+      }
+    }
+
+    refused = run_command("{six_symmetries} 't=(2 4)' --quotient H4")
+    expect refused.exit_code == 4 and refused.stderr.contains("xhx⁻¹ = a · g · b = t")
+  })
+}
+
+test "a page's unknown gives way to a generator that's h by its position" with scenarios {
+  with_tool(() => {
+    printed = run_command("{six_symmetries} '(2 4)' --quotient centre").stdout
+    expect printed.contains("each n in N") and printed.contains("The inverse of h is h")
+    expect printed == run_command("{six_symmetries} 'h=(2 4)' --quotient centre").stdout
+  })
+}
+
 test "a name that can't be used is repeated, and nothing is written" with scenarios {
   with_tool(() => {
     write_file("old.html", "old")
