@@ -12,6 +12,12 @@ pub type Letters {
   pub readonly chosen: List<Text>,
   pub readonly unknowns: Unknowns,
 }
+  // No unknown has the letter of a generator, however it came by it, or of another unknown.
+  claim every letter in @of_generators {
+    letter != @unknowns.x and letter != @unknowns.y and letter != @unknowns.h
+  }
+
+  claim @unknowns.x != @unknowns.y and @unknowns.y != @unknowns.h and @unknowns.h != @unknowns.x
 
 // What the text calls any two elements, and any member of a subgroup.
 pub data Unknowns { x: Text = "x", y: Text = "y", h: Text = "h" }
@@ -37,6 +43,11 @@ pub fn Letters.usual(count: Size) -> Letters {
 pub fn Letters.new(chosen: [Text?], generators: [Permutation]) -> Letters {
   require chosen.size == generators.size
 
+  // No argument can choose a capital, so these are always free for the unknowns.
+  require every letter in chosen {
+    letter != some("X") and letter != some("Y") and letter != some("Z")
+  }
+
   // Each generator has the letter that was chosen for it, or else the one for its position.
   claim if succeeds {
     result.of_generators.size == chosen.size and every position, letter in result.of_generators {
@@ -46,17 +57,6 @@ pub fn Letters.new(chosen: [Text?], generators: [Permutation]) -> Letters {
 
   // The harm to rule out: a letter that means two things.
   claim if succeeds { are_unambiguous(result.of_generators, generators) }
-
-  // The capitals are free too, since no argument can choose one.
-  claim if succeeds {
-    Unknowns { x, y, h } = result.unknowns
-    (x == "X" or not result.of_generators.has(x))
-      and (y == "Y" or not result.of_generators.has(y))
-      and (h == "Z" or not chosen.has(some(h)))
-      and x != y
-      and y != h
-      and h != x
-  }
 
   of_generators = List.filled_by(
     chosen.size,
