@@ -1,15 +1,8 @@
 # Notes
 
 ## Open questions
-- **Is it right to refuse e, and a letter that two generators would share?** The ticket allows a to z, but a name
-  would then mean two elements, against rules 1 and 3. So `"e=(1 2)"` exits with 2, and so does
-  `"b=(1 2 3)" "(1 2)"`, where the second is b by its position. That one could take a free letter instead.
-- **Should the page's unknowns give way to my letters?** They do, since "Solve x · x · y = xy for x" would break
-  rule 7. So with generators x and y, the exercises ask about u and v. Those letters could be refused instead.
 - **May wide letters split the table into more parts?** They do, though that changes more than the letters. With
   m and w, it would otherwise be up to 231 mm wide, and the page has room for 180.
-- **Should the unknown h also give way to a seventh generator that's h by its position?** It doesn't, since
-  handouts without chosen letters have to stay as they were. So "each h in N" can stand beside a generator h.
 
 ## Rules that must always hold
 1. Every row and every column of the table holds each element exactly once, and each entry is the true
@@ -24,10 +17,13 @@
 8. A quotient is only ever by a normal subgroup. Each element of G is in exactly one coset, and whichever
    members I multiply, the result is in the coset that the table gives.
 9. The list from `--normal` has every normal subgroup once, and nothing else.
-10. Without `--normal`, `--quotient` or chosen letters, a handout is just what it was before there were those.
+10. Without `--normal`, `--quotient` or chosen letters, a handout is just what it was before there were those,
+    apart from the unknown h.
 11. Choosing letters changes only the letters. The group, the subgroups' labels and the diagram are the same,
     and a seed sets the same exercises.
-12. If I choose no letters, every handout and list is just what it was before I could.
+12. If I choose no letters, every handout and list is just what it was before I could, apart from the
+    unknown h.
+13. No unknown ever has the letter of a generator.
 
 ## Other rules
 - Products go from right to left, as functions do: xy does y first.
@@ -41,7 +37,8 @@
 - A letter is refused only if it would stand for two different permutations, so `"e=()"` is allowed, and so is
   giving `"r=(1 2)"` twice. That's checked once every argument has been read, and before the group's size is.
 - If a generator is called x or y, the unknowns are u and v, or the first pair that's free of p and q, and X
-  and Y. If I call one h, a subgroup's unknown member is the first that's free of n, k and Z.
+  and Y. If one is called h, by my choice or by its position, a subgroup's unknown member is the first that's
+  free of n, k and Z.
 - Of two products that are equally short, the name is the one with the earlier generator where they first
   differ, in the order that I gave them. Repeats are written as powers, as in a²b and (ab)³.
 - Points are numbered from 1, and needn't be consecutive. Cycles that share a point are refused, and

@@ -26,8 +26,8 @@ in the list and in messages, so a²b becomes r²s. The other generators keep the
 Nothing is reordered or renumbered, and a seed sets the same exercises.
 
 A letter can't mean two things. So e is kept for the identity, and two different permutations can't share a
-letter, as they would in `"b=(1 2 3)" "(1 2)"`. If you choose x, y or h, the page calls its unknowns something
-else, such as u, v and n. The wide letters m, w, φ, ψ and ω may split the table into more parts.
+letter, as they would in `"b=(1 2 3)" "(1 2)"`. If a generator is called x, y or h, as a seventh one usually is,
+the unknowns are called something else, such as u, v and n. The wide letters m, w, φ, ψ and ω may split the table into more parts.
 
 | Option | What it does |
 |-|-|
@@ -72,9 +72,8 @@ writing the results as text are only tested.
 - Each generator gets the letter that was chosen for it, if there is one.
 - The check for clashes refuses the letters exactly when one would stand for two different permutations, or e
   for anything but the identity. Letters that are accepted have no such clash.
-- The page's three unknowns, usually x, y and h, get three different letters, and none gets a small letter
-  that you chose. The third can still share its letter with a generator that you didn't name, and does when
-  a seventh generator is h.
+- The page's three unknowns, usually x, y and h, get three different letters, and none gets the letter of a
+  generator, whether you chose it or not.
 - Giving a group its letters leaves its elements, their shortest products and its table as they were.
 
 **The subgroups**

@@ -20,7 +20,7 @@ pub type Letters {
   claim @unknowns.x != @unknowns.y and @unknowns.y != @unknowns.h and @unknowns.h != @unknowns.x
 
 // What the text calls any two elements, and any member of a subgroup.
-pub data Unknowns { x: Text = "x", y: Text = "y", h: Text = "h" }
+pub data Unknowns { x: Text, y: Text, h: Text }
 
 pub fn Unknowns.xy(self) -> Text { "{@x}{@y}" }
 
@@ -32,11 +32,9 @@ pub fn Unknowns.conjugate(self) -> Text { "{@x}{@h}{@x}⁻¹" }
 pub type Clash = with_identity(Int) | between(Int, Int, letter: Text)
 
 pub fn Letters.usual(count: Size) -> Letters {
-  Letters {
-    of_generators: List.filled_by(count, position => usual_letter(position, count)),
-    chosen: [],
-    unknowns: Unknowns {},
-  }
+  of_generators = List.filled_by(count, position => usual_letter(position, count))
+  unknowns = free_unknowns(of_generators)
+  Letters { of_generators, chosen: [], unknowns }
 }
 
 // `chosen` has an entry for each generator, which is none if it keeps its usual letter.
@@ -63,15 +61,13 @@ pub fn Letters.new(chosen: [Text?], generators: [Permutation]) -> Letters {
     position => chosen[position] else usual_letter(position, chosen.size),
   )
   refuse_clashes(of_generators, generators)
-  (x, y) = free_pair(of_generators)
+  unknowns = free_unknowns(of_generators)
+  Letters { of_generators, chosen: chosen.filter_map(letter => letter), unknowns }
+}
 
-  // A seventh generator is h by its position, and handouts with no chosen letters mustn't change.
-  h = if chosen.has(some("h")) { free_member(of_generators) } else { "h" }
-  Letters {
-    of_generators,
-    chosen: chosen.filter_map(letter => letter),
-    unknowns: Unknowns { x, y, h },
-  }
+fn free_unknowns(taken: [Text]) -> Unknowns {
+  (x, y) = free_pair(taken)
+  Unknowns { x, y, h: free_member(taken) }
 }
 
 // The last resort, here and below, is a capital, which no generator can have.
@@ -84,7 +80,7 @@ fn free_pair(taken: [Text]) -> (Text, Text) {
 }
 
 fn free_member(taken: [Text]) -> Text {
-  ["n", "k"].first_where(letter => not taken.has(letter)) else "Z"
+  ["h", "n", "k"].first_where(letter => not taken.has(letter)) else "Z"
 }
 
 // If the letters would run out, all are numbered.

@@ -39,13 +39,20 @@ fn unknowns_beside(chosen: Str) -> Text {
   "{x} {y} {h}"
 }
 
-test "the unknowns give way to the chosen letters, and only to those" {
-  expect unknowns_beside(each("rs", "χυ", "uvn", "_______")) == "x y h"
+test "the unknowns give way to the generators' letters, and only to those" {
+  expect unknowns_beside(each("rs", "χυ", "uvn", "______", "______t")) == "x y h"
   expect unknowns_beside(each("x_", "_y", "xy")) == "u v h"
   expect unknowns_beside("gh") == "x y n"
   expect unknowns_beside("xvhn") == "p q k"
   expect unknowns_beside("yuqhnk") == "X Y Z"
 }
+
+// By their positions, the seventh generator is h, the ninth k and the eleventh n. Twenty are
+// numbered.
+expect unknowns_beside("_".repeat(each(7..=10))) == "x y n"
+expect unknowns_beside("n______") == "x y k"
+expect unknowns_beside("_".repeat(each(11..=19))) == "x y Z"
+expect unknowns_beside("_".repeat(20)) == "x y h"
 
 // The first seventeen positions have h, k, n, p, q and u.
 expect unknowns_beside("_".repeat(17) + "xh") == "X Y Z"

@@ -28,9 +28,9 @@ def choose_letters(count, rng):
     return [None if is_kept else next(free) for is_kept in keeps]
 
 
-def unknowns_beside(chosen, in_use):
+def unknowns_beside(in_use):
     x, y = next(pair for pair in ("xy", "uv", "pq", "XY") if not set(pair) & set(in_use))
-    return {"x": x, "y": y, "h": next(h for h in "nkZ" if h not in in_use) if "h" in chosen else "h"}
+    return {"x": x, "y": y, "h": next(h for h in "hnkZ" if h not in in_use)}
 
 
 def in_one_part(page):
@@ -44,11 +44,9 @@ def check_chosen_letters(options, written, rng):
     """With chosen letters, all that's printed has to be what's printed without them, letter for letter.
 
     The English has Latin letters too, so the names are found by running it with Greek ones, which are
-    checked against the usual text. That leaves x, y and h, in words of their own, as the unknowns.
+    checked against the usual text too. That leaves x, y and h, in words of their own, as the unknowns.
     """
     chosen, usual = choose_letters(len(written), rng), usual_letters(len(written))
-    in_use = [letter or default for letter, default in zip(chosen, usual)]
-    unknowns = str.maketrans(unknowns_beside(chosen, in_use))
 
     def printed(letters):
         arguments = [f"{letter}{rng.choice(['=', ' = '])}{text}" if letter else text for letter, text in zip(letters, written)]
@@ -57,18 +55,21 @@ def check_chosen_letters(options, written, rng):
 
     marks = NARROW_GREEK[: len(written)]
     code, marked = printed(marks)
-    assert printed([None] * len(written)) == (code, marked.translate(str.maketrans(dict(zip(marks, usual)))))
-    marked = re.sub(r"(?<![\w<-])[xyh]+N?(?![a-z=0-9])", lambda word: word[0].translate(unknowns), marked)
-    expected = marked.translate(str.maketrans(dict(zip(marks, in_use))))
-    actual_code, actual = printed(chosen)
-    if set("mwφψω") & set(chosen):
-        expected, actual = in_one_part(expected), in_one_part(actual)
-    assert (actual_code, actual) == (code, expected), (chosen, written, options)
+    for letters in [None] * len(written), chosen:
+        in_use = [letter or default for letter, default in zip(letters, usual)]
+        unknowns = str.maketrans(unknowns_beside(in_use))
+        expected = re.sub(r"(?<![\w<-])[xyh]+N?(?![a-z=0-9])", lambda word: word[0].translate(unknowns), marked)
+        expected = expected.translate(str.maketrans(dict(zip(marks, in_use))))
+        actual_code, actual = printed(letters)
+        if set("mwφψω") & set(letters):
+            expected, actual = in_one_part(expected), in_one_part(actual)
+        assert (actual_code, actual) == (code, expected), (letters, written, options)
 
 
 if __name__ == "__main__":
     rng = random.Random(1)
     drawn = [random_case(rng) for _ in range(40)] + [metacyclic(rng, order) for order in range(2, 61, 2)]
+    drawn += [(["(1 2 3 4)", "(1 3)"] * 10)[:count] for count in (6, 7, 9, 11, 19)]  # These reach h, k and n.
     # Each generator needs a Greek letter to mark it. test/run.sh has longer lists.
     for seed, arguments in enumerate(case for case in CASES + drawn if len(case) <= len(NARROW_GREEK)):
         written = [respelled(argument, rng) for argument in arguments]

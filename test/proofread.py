@@ -577,7 +577,7 @@ def proofread_quotient(command, whole, label, typed):
     else:
         refused = run(command)
         assert (refused.returncode, refused.stdout) == (4, "") and f"{label} is not normal" in refused.stderr
-        h, x, outside = (whole.elements[name] for name in re.search(r"h = (\S+), .* x = (\S+), .* = (\S+) is outside", refused.stderr).groups())
+        h, x, outside = (whole.elements[name] for name in re.search(r"it has . = (\S+), .* x = (\S+), .* = (\S+) is outside", refused.stderr).groups())
         assert h in subgroup and conjugate(x, h) == outside and outside not in subgroup
 
 
@@ -634,6 +634,7 @@ CASES = [
     [reflection(30, 0), reflection(30, 1)],  # Names of up to thirty letters
     ["(1 2)", "(3 4)", "(5 6)", "(7 8)", "(9 10)"],  # The most subgroups: 374
     ["(1 2)", "(3 4)", "(5 6)", "(7 8)", "(7 8 9)"],
+    ["(1 2 3 4)", "(1 4 3 2)", "(1 3)(2 4)", "(1 2)(3 4)", "(1 4)(2 3)", "(1 3)", "(2 4)"],  # The seventh is h
     ["(1 2)"] * 25 + ["()", "(2 1000000000000)"],  # More generators than letters
 ]
 
