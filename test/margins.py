@@ -1,14 +1,16 @@
 #!/usr/bin/env python3
 """Measures the built program's tables, from each page's own styles and DejaVu Serif's widths."""
 import os
+import random
 import re
 import sys
 
 sys.dont_write_bytecode = True
-from proofread import MM_PER_PIXEL, POINTS_PER_PIXEL, output_of
+from proofread import MM_PER_PIXEL, POINTS_PER_PIXEL, distances, from_cycles, metacyclic, output_of, reflection, to_cycles
 
 PAGE_MM = 180
 UNITS_PER_EM = 2048
+CHOOSABLE = "abcdfghijklmnopqrstuvwxyzαβγδεζηθικλμνξοπρςστυφχψω"
 
 # As the font's files have them, in regular and bold. None of these pairs is kerned, and the ligatures are narrower.
 WIDTHS = {
@@ -59,9 +61,31 @@ def check_table(arguments):
     return len(parts)
 
 
+def lettered(letters, arguments):
+    return [f"{letter}={argument}" for letter, argument in zip(letters, arguments)]
+
+
+def drawn_cases(rng):
+    """Tables in both sizes of type, with every letter, and with the usual letters and numbers of later positions."""
+    for letter in CHOOSABLE:
+        for size in 5, 6, rng.randint(7, 30):  # Two reflections make the longest names.
+            yield lettered([letter, rng.choice(CHOOSABLE.replace(letter, ""))], [reflection(size, 0), reflection(size, 1)])
+    groups = [metacyclic(rng, order) for order in [*range(2, 61), *range(8, 13)]]
+    groups += [["(1 2 3 4 5)", "(1 2)(3 4)"], ["(1 2 3 4)", "(1 2)", "(5 6)"]] * 12  # Their names have few powers.
+    for written in groups:
+        elements = [to_cycles(dict(x)) for x in distances([from_cycles(text) for text in written]) if x]
+        generators = rng.choices(elements, k=rng.randint(2, 3))
+        yield lettered(rng.sample(rng.choice([CHOOSABLE, "hnuακμπσ"]), len(generators)), generators)
+        for position in rng.randrange(18), rng.choice([8, 9, 16]), rng.choice([18, 98, 998]):
+            yield ["()"] * position + generators
+
+
 if __name__ == "__main__":
     check_table(["σ=(2 8)(3 5)(6 9)", "π=(2 4)(5 8)(6 9)", "α=(1 9)"])
     check_table(["σ=(1 3)(2 4)", "π=(1 4 5 3 2)"])
     check_table("(25)(34) (12345) (15)(24) (12)(35) (13524) (15432) (14253) (14)(23) (13)(45) (12)(34)".split())
     assert check_table(["(1 2 3 4)", "(1 3)"]) == 1
     assert check_table(["(1 2 3 4 5)", "(1 2)(3 4)"]) <= 7
+    for arguments in drawn_cases(random.Random(1)):
+        for quotient in [], ["--quotient", "e"], ["--quotient", "centre"]:
+            check_table(arguments + quotient)
