@@ -1,8 +1,7 @@
 # Notes
 
 ## Open questions
-- **May wide letters split the table into more parts?** They do, though that changes more than the letters. With
-  m and w, it would otherwise be up to 231 mm wide, and the page has room for 180.
+None.
 
 ## Rules that must always hold
 1. Every row and every column of the table holds each element exactly once, and each entry is the true
@@ -18,12 +17,13 @@
    members I multiply, the result is in the coset that the table gives.
 9. The list from `--normal` has every normal subgroup once, and nothing else.
 10. Without `--normal`, `--quotient` or chosen letters, a handout is just what it was before there were those,
-    apart from the unknown h.
-11. Choosing letters changes only the letters. The group, the subgroups' labels and the diagram are the same,
-    and a seed sets the same exercises.
+    apart from the unknown h and where the table is split.
+11. Choosing letters changes only the letters, and where the table is split. The group, the subgroups' labels
+    and the diagram are the same, and a seed sets the same exercises.
 12. If I choose no letters, every handout and list is just what it was before I could, apart from the
-    unknown h.
+    unknown h and where the table is split.
 13. No unknown ever has the letter of a generator.
+14. Every part of a table fits across the page, whatever the letters, chosen or not.
 
 ## Other rules
 - Products go from right to left, as functions do: xy does y first.
@@ -52,8 +52,8 @@
   number can't have a space between its thousands.
 - The empty set isn't a subgroup. Subgroups are numbered from the smallest up.
 - A subgroup's layer is the number of prime factors in its order, and its color shows the order.
-- A table that's too wide for the page is split into parts, each with all the rows. That goes by an
-  estimate of its names' width, so it can be sooner if I choose one of the wide letters m, w, φ, ψ and ω.
+- A table that's too wide for the page is split into as few equal parts as fit, each with all the rows. The last
+  may have fewer columns. Each column's width is rounded up to a whole pixel, as a browser may do.
 - An exercise that would be pointless in the group is left out, so the trivial group has none. A statement
   that's true of the group isn't mentioned, and each one that's false gets an exercise.
 - The seed is 1 unless it's given, and it's printed beside the exercises. It changes nothing above them.

@@ -27,7 +27,7 @@ Nothing is reordered or renumbered, and a seed sets the same exercises.
 
 A letter can't mean two things. So e is kept for the identity, and two different permutations can't share a
 letter, as they would in `"b=(1 2 3)" "(1 2)"`. If a generator is called x, y or h, as a seventh one usually is,
-the unknowns are called something else, such as u, v and n. The wide letters m, w, φ, ψ and ω may split the table into more parts.
+the unknowns are called something else, such as u, v and n.
 
 | Option | What it does |
 |-|-|
@@ -49,6 +49,9 @@ options, the list is that of G/N.
 It exits with 1 if there are more than sixty elements, 2 if it can't read an argument, can't use a letter or
 G has no such subgroup, 3 if it can't write the page, and 4 if N isn't normal.
 
+A wide table is split into parts that each fit the page's 180 mm, so the letters may change where it's split.
+The fit is for the font DejaVu Serif. The page uses Cambria or Georgia if you have one, and those aren't measured.
+
 A wide diagram scrolls on screen, and is shrunk to one sideways sheet in print. Its names are then in at
 least 8-point type with up to sixty subgroups, 7-point with up to eighty, and 5-point with up to a hundred.
 Beyond that they may be too small to read, but the list of subgroups gives every line of it in words.
@@ -65,8 +68,9 @@ writing the results as text are only tested.
 - Otherwise the elements are all the products of the permutations, each once, and there are at most sixty.
 - The product that names an element multiplies out to it, and no shorter one does.
 - Each entry of the table is the true product, and each row and column has each element exactly once.
-- The parts of a split table hold every column once, in order. That a part fits across the page is only
-  estimated, and with letters such as σ, π and α it can run past the margin.
+- The parts of a split table hold every column once, in order. Given the columns' widths and the room for
+  them, no part of two or more columns is too wide. Working out those widths, and that one column always fits,
+  are only tested.
 
 **The letters**
 - Each generator gets the letter that was chosen for it, if there is one.
@@ -137,5 +141,7 @@ notations, and checks the finished pages against arithmetic of its own. They inc
 different groups, with every order from 1 to 60, and groups of every order from 61 to 70, which have to be
 refused. For each group it also checks the list of normal subgroups, a quotient's page and list, and the
 refusal of a subgroup that isn't normal, if there is one. test/letters.py runs about ninety sets with and
-without chosen letters, and compares the pages, lists and refusals letter for letter. Nothing tests how a
-browser lays out or prints the page.
+without chosen letters, and compares the pages, lists and refusals letter for letter, apart from where the
+table is split. test/margins.py measures the tables of about 1,500 pages, from their styles and DejaVu Serif's
+widths, and checks that every part fits and that one part fewer wouldn't. Nothing tests how a browser lays out or
+prints the page.

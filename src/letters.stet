@@ -6,12 +6,7 @@ import ./permutation { Permutation, identity }
 // The identity is e, the exercises' unknowns are x, y and z, and i, l and o look like digits.
 const alphabet: Str = "abcdfghjkmnpqrstuvw"
 
-pub type Letters {
-  pub readonly of_generators: List<Text>,
-  // Those of them that the lecturer chose.
-  pub readonly chosen: List<Text>,
-  pub readonly unknowns: Unknowns,
-}
+pub type Letters { pub readonly of_generators: List<Text>, pub readonly unknowns: Unknowns }
   // No unknown has the letter of a generator, however it came by it, or of another unknown.
   claim every letter in @of_generators {
     letter != @unknowns.x and letter != @unknowns.y and letter != @unknowns.h
@@ -34,7 +29,7 @@ pub type Clash = with_identity(Int) | between(Int, Int, letter: Text)
 pub fn Letters.usual(count: Size) -> Letters {
   of_generators = List.filled_by(count, position => usual_letter(position, count))
   unknowns = free_unknowns(of_generators)
-  Letters { of_generators, chosen: [], unknowns }
+  Letters { of_generators, unknowns }
 }
 
 // `chosen` has an entry for each generator, which is none if it keeps its usual letter.
@@ -62,7 +57,7 @@ pub fn Letters.new(chosen: [Text?], generators: [Permutation]) -> Letters {
   )
   refuse_clashes(of_generators, generators)
   unknowns = free_unknowns(of_generators)
-  Letters { of_generators, chosen: chosen.filter_map(letter => letter), unknowns }
+  Letters { of_generators, unknowns }
 }
 
 fn free_unknowns(taken: [Text]) -> Unknowns {

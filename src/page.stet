@@ -1,5 +1,6 @@
 // Writes the handout as one HTML page, which needs no other file and is laid out for A4.
 import markup
+import ./columns { TableStyle }
 import ./diagram
 import ./exercises { Exercise }
 import ./group { Element, Group, identity }
@@ -113,74 +114,11 @@ fn coset_list(quotient: Quotient) -> Html {
 // A table with more rows than this is set in smaller type.
 const most_roomy_rows = 12
 
-// About how many characters fit across the page, in the two sizes of type.
-const roomy_width = 80
-const dense_width = 110
-
-// These letters overrun that estimate. A table that has none is split as it is with the usual ones.
-const wide_letters: Str = "mwφψω"
-
-// In hundredths of an em, about as DejaVu Serif has them. It's the widest of the page's fonts.
-table char_width(char: Char) -> Int {
-  'm'                             => 95
-  'N' or 'w' or 'φ' or 'ψ' or 'ω' => 86
-  'a'..='z' or 'α'..='ω'          => 64
-  else                            => 40
-}
-
-// In the same units: the room that each of the page's characters stands for, and a cell's padding.
-const room_per_char = 55
-const cell_padding = 80
-
-fn measured_columns(labels: [Text], page_width: Int) -> Int {
-  widths = labels.map(label => label.char_list().sum(char_width))
-  widest = widths.max() else panic("a group isn't empty")
-  page_width * room_per_char / (widest + cell_padding)
-}
-
-// Splits the columns into equal parts that each fit across the page, beside the rows' names.
-fn column_parts(
-  labels: [Text],
-  page_width: Int,
-  has_wide_letters: Bool = false,
-) -> List<List<Element>> {
-  // Together the parts have every column once, in order.
-  claim result.flat_map(part => part) == range_list(0, labels.size)
-  claim every part in result { part.size > 0 }
-
-  // A coset's N is much wider than the other characters, so it counts twice.
-  sizes = labels.map(label => label.char_count() + label.count("N"))
-  longest = sizes.max() else panic("a group isn't empty")
-  column_width = max(longest, 3) + 2
-  var fitting = page_width / column_width
-  if has_wide_letters { fitting = min(fitting, measured_columns(labels, page_width)) }
-  most_columns = max(fitting - 1, 1)
-  part_size = labels.size.ceil_div(labels.size.ceil_div(most_columns))
-  split_range(labels.size, part_size)
-}
-
-fn split_range(count: Size, part_size: Int) -> List<List<Element>> {
-  require part_size >= 1
-  claim result.flat_map(part => part) == range_list(0, count)
-  claim every part in result { part.size > 0 }
-
-  all = List.filled_by(count, x => x)
-  var parts = List<List<Element>>()
-  for chunk in all.chunks(part_size) {
-    invariant parts.flat_map(part => part) + _rest.remaining().flat_map(part => part) == all
-
-    parts.push(copy chunk)
-  }
-
-  parts
-}
-
 fn multiplication_table(group: Group) -> Html {
   labels = group.elements().map(x => name(group, x))
-  is_dense = group.order() > most_roomy_rows
-  has_wide_letters = group.letters.chosen.any(letter => wide_letters.contains(letter))
-  parts = column_parts(labels, if is_dense { dense_width } else { roomy_width }, has_wide_letters)
-  tables: List<Html> = parts.map(columns => table_part(group, labels, columns, is_dense))
+  table_style: TableStyle = if group.order() > most_roomy_rows { :dense } else { :roomy }
+  parts = columns.split(labels, table_style)
+  tables: List<Html> = parts.map(part => table_part(group, labels, part, table_style))
   note = if parts.size > 1 { " The columns are split into {parts.size} parts." } else { "" }
   unknown = unknowns(group)
   """
@@ -190,17 +128,16 @@ fn multiplication_table(group: Group) -> Html {
     """
 }
 
-fn table_part(group: Group, labels: [Text], columns: [Element], is_dense: Bool) -> Html {
+fn table_part(group: Group, labels: [Text], part: [Element], table_style: TableStyle) -> Html {
   var heads = List<Html>(), rows = List<Html>()
-  for y in columns { heads.push("<th>{labels[y]}</th>") }
+  for y in part { heads.push("<th>{labels[y]}</th>") }
   for x in group.elements() {
-    cells: List<Html> = columns.map(y => table_cell(labels, group.times(x, y)))
+    cells: List<Html> = part.map(y => table_cell(labels, group.times(x, y)))
     rows.push("<tr><th>{labels[x]}</th>{cells}</tr>\n")
   }
 
-  class = if is_dense { "products dense" } else { "products" }
   """
-    <table class="{class}">
+    <table class="{table_style.class}">
     <thead><tr><th>∘</th>{heads}</tr></thead>
     <tbody>
     {rows}</tbody>

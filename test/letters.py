@@ -34,7 +34,7 @@ def unknowns_beside(in_use):
 
 
 def in_one_part(page):
-    """Joins the parts of the table, since wide letters can make more of them."""
+    """Joins the parts of the table, since the letters may change where it's split."""
     parts = [[cells(row) for row in re.findall("<tr>.*?</tr>", part)] for part in re.findall(TABLE_PART, page, re.S)]
     rows = [[pieces[0][0]] + [cell for piece in pieces for cell in piece[1:]] for pieces in zip(*parts)]
     return re.sub(f"{TABLE_PART}| The columns are split into .*? parts.", "", page, flags=re.S) + str(rows)
@@ -61,9 +61,7 @@ def check_chosen_letters(options, written, rng):
         expected = re.sub(r"(?<![\w<-])[xyh]+N?(?![a-z=0-9])", lambda word: word[0].translate(unknowns), marked)
         expected = expected.translate(str.maketrans(dict(zip(marks, in_use))))
         actual_code, actual = printed(letters)
-        if set("mwφψω") & set(letters):
-            expected, actual = in_one_part(expected), in_one_part(actual)
-        assert (actual_code, actual) == (code, expected), (letters, written, options)
+        assert (actual_code, in_one_part(actual)) == (code, in_one_part(expected)), (letters, written, options)
 
 
 if __name__ == "__main__":

@@ -1,5 +1,6 @@
 #!/usr/bin/env python3
 """Measures the built program's tables, from each page's own styles and DejaVu Serif's widths."""
+import math
 import os
 import random
 import re
@@ -54,10 +55,17 @@ def measure(page):
 
 
 def check_table(arguments):
-    """Returns the number of parts."""
+    """Checks that the table fits and wastes no paper, and returns its number of parts."""
     parts = measure(output_of([os.environ["PROGRAM"], *arguments]))
     widest = max(map(sum, parts))
     assert widest <= PAGE_MM, f"a part is {widest:.1f} mm wide, with {arguments}"
+
+    # One part fewer mustn't fit, if each column is allowed a pixel for rounding.
+    if len(parts) > 1:
+        names, *columns = (width + MM_PER_PIXEL for width in parts[0][:1] + [width for part in parts for width in part[1:]])
+        size = math.ceil(len(columns) / (len(parts) - 1))
+        widest = names + max(sum(columns[at : at + size]) for at in range(0, len(columns), size))
+        assert widest > PAGE_MM, f"fewer than {len(parts)} parts would do, with {arguments}"
     return len(parts)
 
 
@@ -86,6 +94,8 @@ if __name__ == "__main__":
     check_table("(25)(34) (12345) (15)(24) (12)(35) (13524) (15432) (14253) (14)(23) (13)(45) (12)(34)".split())
     assert check_table(["(1 2 3 4)", "(1 3)"]) == 1
     assert check_table(["(1 2 3 4 5)", "(1 2)(3 4)"]) <= 7
+    # The widest name that a search found has nine letters, here with six digits each. A part then has one column.
+    assert check_table(["1"] * 100_000 + [reflection(30, total) for total in (1, 11, 28)]) == 60
     for arguments in drawn_cases(random.Random(1)):
         for quotient in [], ["--quotient", "e"], ["--quotient", "centre"]:
             check_table(arguments + quotient)
