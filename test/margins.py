@@ -7,7 +7,7 @@ import re
 import sys
 
 sys.dont_write_bytecode = True
-from proofread import MM_PER_PIXEL, POINTS_PER_PIXEL, distances, from_cycles, metacyclic, output_of, reflection, to_cycles
+from proofread import MM_PER_PIXEL, POINTS_PER_PIXEL, distances, from_cycles, metacyclic, page_of, reflection, to_cycles
 
 PAGE_MM = 180
 UNITS_PER_EM = 2048
@@ -56,7 +56,7 @@ def measure(page):
 
 def check_table(arguments):
     """Checks that the table fits and wastes no paper, and returns its number of parts."""
-    parts = measure(output_of([os.environ["PROGRAM"], *arguments]))
+    parts = measure(page_of([os.environ["PROGRAM"], *arguments]))
     widest = max(map(sum, parts))
     assert widest <= PAGE_MM, f"a part is {widest:.1f} mm wide, with {arguments}"
 

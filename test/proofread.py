@@ -161,6 +161,19 @@ def cells(row):
     return re.findall(r"<t[hd](?: [^>]*)?>(.*?)</t[hd]>", row)
 
 
+def printed_name_size(text):
+    """In points. The page's styles say how far the diagram is shrunk on A4, and only its width may force that."""
+    width, height = (int(pixels) * MM_PER_PIXEL for pixels in re.search(r'viewBox="0 0 (\d+) (\d+)"', text).groups())
+    margins = 2 * int(re.search(r"@page \{ size: A4; margin: (\d+)mm", text)[1])
+    if 'class="diagram wide"' in text:
+        across, down = 297 - margins, int(re.search(r"\.wide svg \{ max-height: (\d+)mm", text)[1])
+    else:
+        across, down = 210 - margins, 297 - margins
+    scale = min(1, across / width)
+    assert height * scale <= down, "the diagram is too tall for its sheet"
+    return int(re.search(r'<text [^>]* font-size="(\d+)"', text)[1]) * scale * POINTS_PER_PIXEL
+
+
 class Page:
     name, identity, setting = "G", "e", ""
     smallest_names = [(60, 8), (80, 7), (100, 5)]  # With up to this many subgroups, names print this large.
@@ -270,16 +283,7 @@ class Page:
         assert len(colors) == len({order for order, _ in colors}) == len({fill for _, fill in colors})
 
     def check_printed_size(self):
-        """Works out from the page's styles how far the diagram is shrunk on A4. Only its width may force that."""
-        width, height = (int(pixels) * MM_PER_PIXEL for pixels in re.search(r'viewBox="0 0 (\d+) (\d+)"', self.text).groups())
-        margins = 2 * int(re.search(r"@page \{ size: A4; margin: (\d+)mm", self.text)[1])
-        if 'class="diagram wide"' in self.text:
-            across, down = 297 - margins, int(re.search(r"\.wide svg \{ max-height: (\d+)mm", self.text)[1])
-        else:
-            across, down = 210 - margins, 297 - margins
-        scale = min(1, across / width)
-        assert height * scale <= down, "the diagram is too tall for its sheet"
-        name_size = int(re.search(r'<text [^>]* font-size="(\d+)"', self.text)[1]) * scale * POINTS_PER_PIXEL
+        name_size = printed_name_size(self.text)
         assert name_size >= next((size for most, size in self.smallest_names if len(self.subgroups) <= most), 0)
 
     def normal_list(self):
@@ -569,10 +573,20 @@ def output_of(command):
     return done.stdout
 
 
+def page_of(command):
+    """Runs a command that writes a page. It has to warn just when the diagram's names print in under 5-point type."""
+    done = run(command)
+    assert done.returncode == 0, done.stderr
+    size = printed_name_size(done.stdout)
+    expected = ".*too small.*list of subgroups.*\n" if size < 5 else ""
+    assert re.fullmatch(expected, done.stderr), f"at {size:.2f} points, it says {done.stderr!r}"
+    return done.stdout
+
+
 def proofread_quotient(command, whole, label, typed):
     command, subgroup = [*command, "--quotient", typed], whole.subgroups[label]
     if is_normal(subgroup, whole.group):
-        page = QuotientPage(output_of(command), whole, label)
+        page = QuotientPage(page_of(command), whole, label)
         assert output_of([*command, "--normal"]) == page.normal_list()
     else:
         refused = run(command)
@@ -602,7 +616,7 @@ def proofread(arguments, seed):
         refused = run(command)
         assert (refused.returncode, refused.stdout) == (1, ""), refused.stderr
     else:
-        page = Page(output_of(command), generators)
+        page = Page(page_of(command), generators)
         assert output_of([*command, "--normal"]) == page.normal_list()
         for label, typed in choose_subgroups(page, rng, is_thorough=arguments in CASES):
             proofread_quotient(command, page, label, typed)
