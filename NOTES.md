@@ -28,7 +28,8 @@ None.
 ## Other rules
 - Products go from right to left, as functions do: xy does y first.
 - A name is a product of the given permutations alone, so the inverse of a 5-cycle a is a⁴.
-- The handout is one HTML page, in English. A diagram takes one sheet, however small that makes it.
+- The handout is one HTML page, in English. A diagram takes one sheet, however small that makes it. The warning
+  that it's too small goes by the exact size, so 4.99 points gets one, and it comes once the page is written.
 - A generator whose letter I don't choose gets the one for its position: a, b, c, d, f and so on, skipping
   e, i, l and o. With more than nineteen generators, it's g₁, g₂ and so on. One that's repeated, or is the
   identity, keeps its letter but appears in no name.

@@ -55,7 +55,8 @@ The fit is for the font DejaVu Serif. The page uses Cambria or Georgia if you ha
 A wide diagram scrolls on screen, and is shrunk to one sideways sheet in print. Its names are then in at
 least 8-point type with up to sixty subgroups, 7-point with up to eighty, and 5-point with up to a hundred.
 Beyond that they may be too small to read, but the list of subgroups gives every line of it in words.
-A quotient's labels need wider boxes, so its three sizes are 6, 5 and 4 points.
+A quotient's labels need wider boxes, so its three sizes are 6, 5 and 4 points. When the names would print
+in less than 5-point type, the page is still written, and a line on standard error says so.
 
 ## What's proved
 
@@ -127,7 +128,8 @@ no handout.
 - That the generators' order decides among the shortest names, and that subgroups are numbered from the
   smallest up.
 - The rest of the layout: each box's layer and color, that boxes don't overlap, that each label fits its
-  box, that a line climbs clear of every other box, and the size that the styles give the diagram on paper.
+  box, that a line climbs clear of every other box, and the size that the styles give the diagram on paper,
+  with the warning when that's too small.
 - Putting all of that on the page: writing cycles and the names of elements and subgroups, printing each
   part of the table and the list of subgroups, drawing the lines and boxes where they were laid out, and
   including every exercise that was chosen. The same goes for the cosets, and for the lines of the list.

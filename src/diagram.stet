@@ -10,6 +10,18 @@ const fills: List<Text> = [
   "#fbf1bd", "#cdeeee", "#ecdfd0", "#e3efbf", "#f3d6f5", "#d3dbe8",
 ]
 
+const name_pixels = 13
+const least_readable_points = 5
+
+// style.html shrinks a wide diagram to this width. Its height fits then too, and a diagram that's
+// printed upright is hardly shrunk at all.
+const sideways_mm = 267
+
+pub fn is_too_small_to_read(layout: Layout) -> Bool {
+  // On paper a name is name_pixels * sideways_mm / layout.width mm high, and 25.4 mm is 72 points.
+  name_pixels * sideways_mm * 720 < least_readable_points * layout.width * 254
+}
+
 pub fn draw(lattice: Lattice, layout: Layout) -> Html {
   lines: List<Html> = layout.lines.map(draw_line)
   boxes: List<Html> =
@@ -38,7 +50,7 @@ fn draw_box(lattice: Lattice, id: SubgroupId, center: Point, box_width: Int) -> 
   """
     <g><title>{set_text(lattice.group, lattice.members(id))}</title>
     <rect x="{left}" y="{top}" width="{box_width}" height="{box_height}" rx="6" fill="{fills[smaller_divisors]}" stroke="#4a5568"/>
-    <text x="{center.x}" y="{top + 16}" font-size="13">{lattice.label(id)}</text>
+    <text x="{center.x}" y="{top + 16}" font-size="{name_pixels}">{lattice.label(id)}</text>
     <text x="{center.x}" y="{top + 29}" font-size="9" fill="#444">{order}</text></g>
 
     """

@@ -10,7 +10,7 @@ import ./names { name, product_text, unknowns }
 import ./normal
 import ./normal_list
 import ./notation { Generator }
-import ./page
+import ./page { Printout }
 import ./quotient { NotNormal, Quotient }
 
 // Writes a handout, as an HTML page, about the group that some permutations generate.
@@ -66,19 +66,28 @@ fn why_letters_clash(arguments: [Text], clash: Clash) -> Text {
 }
 
 fn run(options: Options) {
-  text = write(Lattice(read_group(options.permutations)), options)
-  io.save_or_print(options.out?.path(), add => add(text)) catch e { fail Failure.not_written(e) }
+  printout = write(Lattice(read_group(options.permutations)), options)
+  io.save_or_print(options.out?.path(), add => add(printout.text)) catch e {
+    fail Failure.not_written(e)
+  }
+
+  if printout.is_diagram_too_small {
+    Log.line(
+      "handouts: the diagram's names will be too small to read on paper, but the list of subgroups has the same in words"
+    )
+  }
 }
 
-fn write(whole: Lattice, options: Options) -> Text {
+fn write(whole: Lattice, options: Options) -> Printout {
   edition = page.Edition { seed: options.seed, has_answers: not options.no_answers }
   if options.quotient is some(wanted) {
     chosen = quotient_by(whole, wanted)
-    if options.normal { return normal_list.write(chosen.lattice) }
-    return page.quotient_handout(chosen, edition).into_text()
+    if options.normal { return Printout { text: normal_list.write(chosen.lattice) } }
+    return page.quotient_handout(chosen, edition)
   }
 
-  if options.normal { normal_list.write(whole) } else { page.handout(whole, edition).into_text() }
+  if options.normal { return Printout { text: normal_list.write(whole) } }
+  page.handout(whole, edition)
 }
 
 fn quotient_by(whole: Lattice, wanted: Str) -> Quotient {

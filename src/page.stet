@@ -5,7 +5,7 @@ import ./diagram
 import ./exercises { Exercise }
 import ./group { Element, Group, identity }
 import ./lattice { Lattice }
-import ./layout
+import ./layout { Layout }
 import ./names { generator_name, group_name, name, set_text, unknowns }
 import ./notation { cycle_text }
 import ./quotient { Quotient }
@@ -14,14 +14,16 @@ const style: Html = embed "style.html"
 
 pub data Edition { seed: Int, has_answers: Bool }
 
-pub fn handout(lattice: Lattice, edition: Edition) -> Html {
+pub data Printout { text: Text, is_diagram_too_small: Bool = false }
+
+pub fn handout(lattice: Lattice, edition: Edition) -> Printout {
   group = lattice.group
   opening: Html = "{introduction(group)}\n{element_list(group, "Elements")}"
   chosen = exercises.choose(lattice, edition.seed)
   assemble("A group of order {group.order()}", opening, lattice, chosen, edition)
 }
 
-pub fn quotient_handout(quotient: Quotient, edition: Edition) -> Html {
+pub fn quotient_handout(quotient: Quotient, edition: Edition) -> Printout {
   (whole, lattice) = (quotient.whole.group, quotient.lattice)
   opening: Html =
     "{introduction(whole)}\n{element_list(whole, "Elements of G")}\n{coset_list(quotient)}"
@@ -35,15 +37,15 @@ fn assemble(
   lattice: Lattice,
   chosen: [Exercise],
   edition: Edition,
-) -> Html {
-  group = lattice.group
+) -> Printout {
+  (group, arranged) = (lattice.group, layout.arrange(lattice))
   answers: Html = if edition.has_answers and not chosen.is_empty() {
     answer_list(chosen)
   } else {
     ""
   }
 
-  """
+  html: Html = """
     <!doctype html>
     <html lang="en">
     <head>
@@ -55,7 +57,7 @@ fn assemble(
     <h1>{title}</h1>
     {opening}
     {multiplication_table(group)}
-    {subgroup_diagram(lattice)}
+    {subgroup_diagram(lattice, arranged)}
     {subgroup_list(lattice)}
     {question_list(group, chosen, edition.seed)}
     {answers}
@@ -63,6 +65,7 @@ fn assemble(
     </html>
 
     """
+  Printout { text: html.into_text(), is_diagram_too_small: diagram.is_too_small_to_read(arranged) }
 }
 
 fn introduction(group: Group) -> Html {
@@ -151,8 +154,7 @@ fn table_cell(labels: [Text], product: Element) -> Html {
   "<td>{labels[product]}</td>"
 }
 
-fn subgroup_diagram(lattice: Lattice) -> Html {
-  arranged = layout.arrange(lattice)
+fn subgroup_diagram(lattice: Lattice, arranged: Layout) -> Html {
   class = if arranged.width > layout.widest_upright { "diagram wide" } else { "diagram" }
   """
     <section class="{class}">

@@ -3,7 +3,7 @@ import ./samples { Sample }
 
 fn sample_page(sample: Sample) -> Text {
   lattice = Lattice(group.generate(sample.generators()))
-  handout(lattice, Edition { seed: 1, has_answers: true }).into_text()
+  handout(lattice, Edition { seed: 1, has_answers: true }).text
 }
 
 test "the page for S3 has its generators, elements and table" {
@@ -43,7 +43,7 @@ test "a wide table is split into parts" {
 
 fn quotient_page(sample: Sample, normal: Int) -> Text {
   quotient = Quotient(Lattice(group.generate(sample.generators())), normal)
-  quotient_handout(quotient, Edition { seed: 1, has_answers: true }).into_text()
+  quotient_handout(quotient, Edition { seed: 1, has_answers: true }).text
 }
 
 test "a quotient's page opens with G, N and the cosets" {
@@ -74,7 +74,7 @@ test "the table, the diagram and the subgroups are those of G/N" {
 
 test "the cosets are named in the chosen letters" {
   quotient = Quotient(Lattice(Sample.d4.lettered("rs")), 2)
-  text = quotient_handout(quotient, Edition { seed: 1, has_answers: true }).into_text()
+  text = quotient_handout(quotient, Edition { seed: 1, has_answers: true }).text
   expect text.contains("r = (1 2 3 4), s = (1 3)")
     and text.contains("<li><b>rsN</b> = \{rs, sr}</li>")
   expect text.contains("The inverse of s is s, and s · e · s = e, s · r² · s = r².")
@@ -89,15 +89,14 @@ test "G/G has no exercises, and says so" {
 test "a quotient's table leaves room for the N in each name" {
   written = "(); (21 61 99 63)(14 60 58 7)(44 30); (14 60 61)(58 7 63)(44 30); (14 61 60)(58 63 7)"
   quotient = Quotient(Lattice(group.generate(samples.parse_all(written))), 9)
-  text = quotient_handout(quotient, Edition { seed: 1, has_answers: true }).into_text()
+  text = quotient_handout(quotient, Edition { seed: 1, has_answers: true }).text
   expect text.contains("The columns are split into 2 parts.")
 }
 
 fn pages_of_s4(chosen: Str) -> Text {
   (whole, edition) = (Lattice(Sample.s4.lettered(chosen)), Edition { seed: 1, has_answers: true })
   klein = normal.find_all(whole)[1]
-  handout(whole, edition).into_text()
-    + quotient_handout(Quotient(whole, klein), edition).into_text()
+  handout(whole, edition).text + quotient_handout(Quotient(whole, klein), edition).text
 }
 
 // These pages have every sentence that has an unknown. Their Greek letters can only be generators.

@@ -54,6 +54,14 @@ grep -qF '<b>ω²⁹N</b>' out
 expect_exit 0 "(1 2)" "(3 4)" "(5 6)" "(7 8)" "(9 10)" --quotient e --normal
 [ "$(wc -l < out)" -eq 374 ]
 
+# The widest diagram gets a warning, unless the page can't be written.
+expect_exit 0 "(1 2)" "(3 4)" "(5 6)" "(7 8)" "(9 10)" -o big.html
+grep -qF 'too small' err
+code=0
+"$PROGRAM" "(1 2)" "(3 4)" "(5 6)" "(7 8)" "(9 10)" > /dev/full 2> err || code=$?
+[ "$code" = 3 ]
+[ "$(grep -cF 'too small' err)" = 0 ]
+
 # Thousands of generators.
 expect_exit 0 $(seq 5000 | sed 's/.*/(12345) (12)(34)/')
 grep -qF 'G has 59 subgroups.' out
