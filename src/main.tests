@@ -362,6 +362,17 @@ test "a name that can't be used is repeated, and nothing is written" with scenar
   })
 }
 
+test "two generators in one argument are told to get their own quotes" with scenarios {
+  with_tool(() => {
+    for argument in ["r=(1 2), s=(2 3)", "r=2 1 3, s=1 3 2", "(1 2), s=(2 3)"] {
+      refused = run_lettered("'{argument}'")
+      expect refused.exit_code == 2 and refused.stdout == ""
+      expect refused.stderr.contains("\"{argument}\"")
+      expect refused.stderr.contains("give each permutation its own quotes")
+    }
+  })
+}
+
 test "a clash names both arguments, even if the group would be too large" with scenarios {
   with_tool(() => {
     stderr = "handouts: \"b=(12345)\" and \"(12)\" would both be called b. "
