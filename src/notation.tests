@@ -53,6 +53,18 @@ expect parse_generator(each("s=", "s = ", "s=,")) fails Mistake.nothing_after_eq
 expect parse_generator(each("r==(1 2)", "r=s=(1 2)")) fails Mistake.unmatched_brackets
 expect parse_generator("r=(1 1)") fails Mistake.repeated(1)
 
+fn advice(text: Str) -> Text {
+  _ = parse_generator(text) catch mistake { return mistake.message() }
+  ""
+}
+
+test "however two generators are put in one argument, the advice is to part them" {
+  first = each("r=(1 2)", "σ = 2 1 3", "r=[2,1]", "rho=(12)", "r=", "(1 2)(3 4)", "[2, 1]", "()")
+  between = each(", ", ",", " ", "", "; ", " and ")
+  second = each("s=(2 3)", "τ = 1 3 2", "s=[1,3,2]", "S=(23)", "s=", "s=(2 3), t=(3 4)")
+  expect advice("{first}{between}{second}").contains("give each permutation its own quotes")
+}
+
 // What the lecturer is shown: the permutation, or why it's refused.
 fn outcome(text: Str) -> Text {
   tidied(text) catch mistake { mistake.message() }
