@@ -35,8 +35,9 @@ None.
   identity, keeps its letter but appears in no name.
 - A chosen letter is one character from a to z or from α to ω, which includes ς. Accented letters and symbols
   such as ϕ and µ are refused, and so is a comma beside the letter.
-- A letter is refused only if it would stand for two different permutations, so `"e=()"` is allowed, and so is
-  giving `"r=(1 2)"` twice. That's checked once every argument has been read, and before the group's size is.
+- A letter is refused only if it would stand for two different permutations, even when one has it by its position.
+  So `"e=()"` is allowed, and so is giving `"r=(1 2)"` twice. That's checked once every argument has been read,
+  and before the group's size is.
 - If a generator is called x or y, the unknowns are u and v, or the first pair that's free of p and q, and X
   and Y. If one is called h, by my choice or by its position, a subgroup's unknown member is the first that's
   free of n, k and Z.
@@ -49,6 +50,8 @@ None.
   (3 4)(12) is refused, since 12 could be one point.
 - A comma between cycles is refused, since "(1 2), (3 4)" could be one permutation or two. One before or
   after a permutation is ignored, and one by itself is refused as blank.
+- An argument with a second =, or with ) or ] before its =, is told to give each permutation its own quotes,
+  whatever else is wrong with it. `"2 1 3, s=1 3 2"` has neither, so it's told to put one letter before the =.
 - Any kind of space separates points, including the no-break and thin ones in pasted text. So a point's
   number can't have a space between its thousands.
 - The empty set isn't a subgroup. Subgroups are numbered from the smallest up.

@@ -16,7 +16,7 @@ Build it with `stet build -o tmp/handouts`. Then:
     tmp/handouts "(1 2 3 4)" "(1 3)" --quotient H2 -o quotient.html
     tmp/handouts "r=(1 2 3 4)" "s=(1 3)" -o square.html
 
-Write each permutation in quotes, as disjoint cycles, or as the list of where 1, 2, 3 and so on go.
+Write each permutation in its own quotes, as disjoint cycles, or as the list of where 1, 2, 3 and so on go.
 Commas will do for spaces, except between two cycles, and `"(123)(45)"` works too. Products are read from
 right to left.
 

@@ -11,6 +11,7 @@ pub type Mistake =
   | repeated(Int)
   | missing(Int)
   | ambiguous(Text)
+  | several_generators
   | not_a_letter
   | nothing_after_equals
 
@@ -24,6 +25,8 @@ pub fn Mistake.message(self) -> Text {
     :repeated(point) => "{point} appears twice"
     :missing(point) => "{point} is missing from the list. For a cycle, write brackets: (1 2 3)"
     :ambiguous(word) => "({word}) could be one point or several. Space it out, or leave it out"
+    :several_generators =>
+      "it seems to have more than one generator, so give each permutation its own quotes"
     :not_a_letter => "there has to be one small letter before the =, from a to z or from α to ω"
     :nothing_after_equals => "there has to be a permutation after the =, as in r=(1 2 3)"
   }
@@ -34,6 +37,7 @@ pub data Generator { letter: Text?, permutation: Permutation }
 pub fn parse_generator(text: Str) -> Generator {
   (before, some(after)) = text.cut('=')
     else return Generator { letter: none, permutation: parse(text) }
+  if after.has('=') or before.has(')') or before.has(']') { fail Mistake.several_generators }
   letter = unicode.trim(before)
   if letter.char_list() is not ['a'..='z' | 'α'..='ω'] { fail Mistake.not_a_letter }
   if trim_separators(after).is_empty() { fail Mistake.nothing_after_equals }

@@ -45,12 +45,16 @@ expect parse_generator("(12)") == Generator { letter: none, permutation: parse("
 
 test "nothing but one small Latin or Greek letter will do" {
   // The last four are the characters on either side of the two alphabets.
-  name = each("| |rho|R|2|r s|r,|(1 2)|Σ|é|σ\u{301}|ϕ|µ|`|\{|ΰ|ϊ".split('|').list())
+  name = each("| |rho|R|2|r s|r,|(r|Σ|é|σ\u{301}|ϕ|µ|`|\{|ΰ|ϊ".split('|').list())
   expect parse_generator("{name}=(1 2)") fails Mistake.not_a_letter
 }
 
 expect parse_generator(each("s=", "s = ", "s=,")) fails Mistake.nothing_after_equals
-expect parse_generator(each("r==(1 2)", "r=s=(1 2)")) fails Mistake.unmatched_brackets
+
+expect parse_generator(
+  each("r==(1 2)", "r=s=(1 2)", "(1 2)=(1 2)")
+) fails Mistake.several_generators
+
 expect parse_generator("r=(1 1)") fails Mistake.repeated(1)
 
 fn advice(text: Str) -> Text {
