@@ -16,6 +16,10 @@ const least_cell_width = 16
 
 // `labels` has each element's name. Every part repeats the column that has the rows' names.
 pub fn split(labels: [Text], style: TableStyle) -> List<List<Element>> {
+  // Together the parts have every column once, in order.
+  claim result.flat_map(part => part) == range_list(0, labels.size)
+  claim every part in result { part.size > 0 }
+
   // Every column has every name, under one in bold. The rows' names are all in bold.
   widest = labels.map(label => regular_width(label)).max() else panic("a group isn't empty")
   widths = labels.map(label => column_width(max(bold_width(label), widest), style))
@@ -31,10 +35,6 @@ fn column_width(text_width: Int, style: TableStyle) -> Int {
 
 // Makes as few equal parts as will fit. The last may be smaller.
 fn split_to_fit(widths: [Int], room: Int) -> List<List<Element>> {
-  // Together the parts have every column once, in order.
-  claim result.flat_map(part => part) == range_list(0, widths.size)
-  claim every part in result { part.size > 0 }
-
   // No part is too wide, unless it can't be split any further.
   claim every part in result { part.size == 1 or part.sum(y => widths[y]) <= room }
 
