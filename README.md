@@ -1,7 +1,7 @@
 # Small Group Handouts
 
 Give it a few permutations, and it writes a handout about the group that they generate, of up to sixty
-elements. The handout is one HTML page, laid out to print on A4. It has the elements, each named by a
+elements. The handout is one HTML page in English, for A4 paper. It has the elements, each named by a
 shortest product; the multiplication table; a layered diagram and a list of the subgroups; and up to
 thirteen exercises, with worked answers that start on a new sheet. It can also list the normal subgroups,
 or write the handout about a quotient.
