@@ -1,30 +1,28 @@
 import ./samples { Sample }
 
-fn sample_lattice(sample: Sample) -> Lattice { Lattice(group.generate(sample.generators())) }
-
 // The elements of S3 are e, a, b, a², ab and ba. These answers were worked by hand.
-expect ask_for(sample_lattice(:s3), :not_commuting(3, 2)) == Exercise {
+expect ask_for(Sample.s3.lattice(), :not_commuting(3, 2)) == Exercise {
   question: "Find a counterexample in G to this statement: “xy = yx for all x and y.”",
   answer: ["Take x = a² and y = b.", "Then xy = a² · b = ba, but yx = b · a² = ab."],
 }
 
-expect explain(sample_lattice(:s3), :open_union(1, 2, 2, 4)) == [
+expect explain(Sample.s3.lattice(), :open_union(1, 2, 2, 4)) == [
   "Take H = H₁ = \{e, b} and K = H₂ = \{e, ab}.",
   "Their union has b from H and ab from K.",
   "But b · ab = a² is in neither, so the union isn't closed.",
 ]
 
-expect explain(sample_lattice(:s3), :not_normal(Witness { subgroup: 1, x: 1, h: 2 })) == [
+expect explain(Sample.s3.lattice(), :not_normal(Witness { subgroup: 1, x: 1, h: 2 })) == [
   "Take H = H₁ = \{e, b}.",
   "The coset a · H has a · b = ab, which isn't in H · a = \{a, ba}. So H is not normal in G.",
 ]
 
-expect explain(sample_lattice(:a4), :missing_order(6)) == [
+expect explain(Sample.a4.lattice(), :missing_order(6)) == [
   "Take 6, which divides 12.",
   "The list has every subgroup of G. Their orders are 1, 2, 3, 4, 12, and never 6.",
 ]
 
 test "nothing is asked of a group in which every statement is true" {
   var rng = random.new(1)
-  expect choose(Lattice(group.generate(samples.parse_all("(1 2 3 4 5)"))), edit rng).is_empty()
+  expect choose(samples.lattice_of("(1 2 3 4 5)"), edit rng).is_empty()
 }

@@ -16,7 +16,7 @@ table false_statements(sample: Sample) -> Str {
 
 test "a counterexample is found just when the statement is false" {
   sample = each(Sample.all)
-  lattice = Lattice(group.generate(sample.generators()))
+  lattice = sample.lattice()
   var rng = random.new(each(1, 2))
   for i, statement in Statement.all {
     expect (find(lattice, statement, edit rng) is none) == (false_statements(sample)[i] == '.')
@@ -24,5 +24,5 @@ test "a counterexample is found just when the statement is false" {
 }
 
 test "A4 has no subgroup of order 6" {
-  expect find_missing_order(Lattice(group.generate(Sample.a4.generators()))) == :missing_order(6)
+  expect find_missing_order(Sample.a4.lattice()) == :missing_order(6)
 }

@@ -1,7 +1,7 @@
 import ./samples { Sample }
 
 // Its elements are e, a, b, a², ab and ba. These answers were worked by hand.
-fn s3() -> Group { group.generate(Sample.s3.generators()) }
+fn s3() -> Group { Sample.s3.group() }
 
 expect product(s3(), 4, 1) == Exercise {
   question: "Work out ab · a from the cycles, and check it against the table.",

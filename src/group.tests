@@ -1,7 +1,7 @@
 import ./samples { Sample }
 
 test "the table of S3, whose elements are e, a, b, a², ab and ba" {
-  expect generate(Sample.s3.generators()).products == [
+  expect Sample.s3.group().products == [
     [0, 1, 2, 3, 4, 5],
     [1, 3, 4, 0, 5, 2],
     [2, 5, 0, 4, 3, 1],
@@ -12,7 +12,7 @@ test "the table of S3, whose elements are e, a, b, a², ab and ba" {
 }
 
 test "the identity changes nothing, and products are associative" {
-  group = generate(each(Sample.all).generators())
+  group = each(Sample.all).group()
   for x in group.elements() {
     expect group.times(identity, x) == x and group.times(x, identity) == x
     for y in group.elements() {

@@ -1,13 +1,10 @@
-import ./group
 import ./normal
 import ./quotient { Quotient }
 import ./samples { Sample }
 
-fn sample_lattice(sample: Sample) -> Lattice { Lattice(group.generate(sample.generators())) }
-
 // The lattice of a sample, or of its quotient by the trivial subgroup or by the centre.
 fn each_lattice() -> Lattice {
-  whole = sample_lattice(each(Sample.all))
+  whole = each(Sample.all).lattice()
   if each(true, false) { whole } else { Quotient(whole, each(0, normal.center(whole))).lattice }
 }
 
@@ -57,7 +54,7 @@ test "no line runs behind a box" {
 }
 
 test "no lines cross in the diagram of the square's symmetries" {
-  lines = arrange(sample_lattice(:d4)).lines.map(line => line.points)
+  lines = arrange(Sample.d4.lattice()).lines.map(line => line.points)
   for a in lines {
     expect not lines.any(b => a[0].y == b[0].y and a[0].x < b[0].x and a[1].x > b[1].x)
   }
@@ -65,13 +62,13 @@ test "no lines cross in the diagram of the square's symmetries" {
 
 // The sheet has room for 267 mm by 140 mm. A taller shape would be shrunk until its height fitted.
 test "the diagram of the cube's symmetries can use the whole width of its sideways sheet" {
-  layout = arrange(Lattice(group.generate(samples.parse_all("(1 2 3 4); (1 2); (5 6)"))))
+  layout = arrange(samples.lattice_of("(1 2 3 4); (1 2); (5 6)"))
   expect layout.centers.size == 98
   expect layout.height * 267 <= layout.width * 140
 }
 
 test "a quotient's boxes grow with its labels" {
-  expect arrange(sample_lattice(:s4)).box_width == 32
-  expect arrange(Quotient(sample_lattice(:d4), 2).lattice).box_width == 38   // H₆/N
-  expect arrange(Quotient(sample_lattice(:s4), 16).lattice).box_width == 44  // H₂₈/N
+  expect arrange(Sample.s4.lattice()).box_width == 32
+  expect arrange(Quotient(Sample.d4.lattice(), 2).lattice).box_width == 38   // H₆/N
+  expect arrange(Quotient(Sample.s4.lattice(), 16).lattice).box_width == 44  // H₂₈/N
 }

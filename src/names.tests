@@ -12,7 +12,7 @@ expect compacted("abababa") == "(ab)³a"
 expect compacted("caabaab") == "c(a²b)²"
 
 test "the names in S3" {
-  s3 = group.generate(Sample.s3.generators())
+  s3 = Sample.s3.group()
   expect s3.elements().map(x => name(s3, x)) == ["e", "a", "b", "a²", "ab", "ba"]
 }
 

@@ -19,7 +19,7 @@ table known_orders(sample: Sample) -> (List<Int>, Int, Int) {
 
 test "well-known groups have their well-known normal subgroups" {
   sample = each(Sample.all)
-  lattice = Lattice(group.generate(sample.generators()))
+  lattice = sample.lattice()
   (all_orders, center_order, commutator_order) = known_orders(sample)
   expect find_all(lattice).map(id => lattice.order_of(id)) == all_orders
   expect lattice.order_of(center(lattice)) == center_order
@@ -27,13 +27,13 @@ test "well-known groups have their well-known normal subgroups" {
 }
 
 test "the quotients of the quaternions" {
-  q8 = Lattice(group.generate(Sample.q8.generators()))
+  q8 = Sample.q8.lattice()
   expect find_all(q8).map(id => quotient_kind(q8, id))
     == [:nonabelian, :abelian, :cyclic, :cyclic, :cyclic, :trivial]
 }
 
 test "a subgroup is found by its label, however that's typed" {
-  s4 = Lattice(group.generate(samples.parse_all("(1 2 3 4); (1 2)")))
+  s4 = samples.lattice_of("(1 2 3 4); (1 2)")
   expect find_named(s4, each("H₁₆", "H16")) == 16
   expect find_named(s4, each("H₂₈", "H28", "commutator")) == 28
   expect find_named(s4, each("\{e}", "e", "centre", "center")) == 0
@@ -41,9 +41,9 @@ test "a subgroup is found by its label, however that's typed" {
 }
 
 test "nothing else names a subgroup, even the numbers that \{e} and G would have had" {
-  d4 = Lattice(group.generate(Sample.d4.generators()))
+  d4 = Sample.d4.lattice()
   text =
     each("H0", "H₀", "H9", "H₉", "H10", "H", "", "2", "H02", "H+2", "h2", "H2 ", "N", "a", "H₂/N")
   expect find_named(d4, text) is none
-  expect find_named(Lattice(group.generate(Sample.trivial.generators())), each("\{e}", "e")) is none
+  expect find_named(Sample.trivial.lattice(), each("\{e}", "e")) is none
 }

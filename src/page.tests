@@ -1,13 +1,16 @@
 import ./normal
 import ./samples { Sample }
 
-fn sample_page(sample: Sample) -> Text {
-  lattice = Lattice(group.generate(sample.generators()))
-  handout(lattice, Edition { seed: 1, has_answers: true }).text
+const usual_edition = Edition { seed: 1, has_answers: true }
+
+fn page_of(lattice: Lattice) -> Text { handout(lattice, usual_edition).text }
+
+fn quotient_page_of(whole: Lattice, normal: Int) -> Text {
+  quotient_handout(Quotient(whole, normal), usual_edition).text
 }
 
 test "the page for S3 has its generators, elements and table" {
-  text = sample_page(:s3)
+  text = page_of(Sample.s3.lattice())
   expect text.contains("<h1>A group of order 6</h1>")
   expect text.contains("a = (1 2 3), b = (1 2)")
   expect text.contains("<li><b>ab</b> = (1 3)</li>")
@@ -18,36 +21,31 @@ test "the page for S3 has its generators, elements and table" {
 }
 
 test "each subgroup is listed with its members and its maximal subgroups" {
-  text = sample_page(:s3)
+  text = page_of(Sample.s3.lattice())
   expect text.contains("G has 6 subgroups.")
   expect text.contains("<tr><th>H₄</th><td>3</td><td>\{e, a, a²}</td><td>\{e}</td></tr>")
   expect text.contains("<td>H₁, H₂, H₃, H₄</td>")
 }
 
 test "the diagram has a box for each subgroup, and a line for each maximal one" {
-  text = sample_page(:s3)
+  text = page_of(Sample.s3.lattice())
   expect text.count("<rect ") == 6 and text.count("<polyline ") == 8
-  expect not text.contains("diagram wide") and sample_page(:a5).contains("diagram wide")
+  expect not text.contains("diagram wide") and page_of(Sample.a5.lattice()).contains("diagram wide")
 }
 
 test "the trivial group has no exercises, and says so" {
-  text = sample_page(:trivial)
+  text = page_of(Sample.trivial.lattice())
   expect text.contains("G is too small to ask about.") and not text.contains("Worked answers")
 }
 
 test "a wide table is split into parts" {
-  text = sample_page(:c60)
+  text = page_of(Sample.c60.lattice())
   expect text.contains("The columns are split into 3 parts.")
   expect text.count("<table class=\"products dense\">") == 3
 }
 
-fn quotient_page(sample: Sample, normal: Int) -> Text {
-  quotient = Quotient(Lattice(group.generate(sample.generators())), normal)
-  quotient_handout(quotient, Edition { seed: 1, has_answers: true }).text
-}
-
 test "a quotient's page opens with G, N and the cosets" {
-  (opening, _) = quotient_page(:d4, 2).cut_text("<table")
+  (opening, _) = quotient_page_of(Sample.d4.lattice(), 2).cut_text("<table")
   expect opening.contains("<h1>A quotient G/N of order 4</h1>")
   expect opening.contains("a = (1 2 3 4), b = (1 3)")
   expect opening.contains("<li><b>a²b</b> = (2 4)</li>")
@@ -62,7 +60,7 @@ test "a quotient's page opens with G, N and the cosets" {
 }
 
 test "the table, the diagram and the subgroups are those of G/N" {
-  text = quotient_page(:d4, 2)
+  text = quotient_page_of(Sample.d4.lattice(), 2)
   expect text.contains(
     "<tr><th>bN</th><td>bN</td><td>abN</td><td class=\"identity\">N</td><td>aN</td></tr>"
   )
@@ -73,30 +71,28 @@ test "the table, the diagram and the subgroups are those of G/N" {
 }
 
 test "the cosets are named in the chosen letters" {
-  quotient = Quotient(Lattice(Sample.d4.lettered("rs")), 2)
-  text = quotient_handout(quotient, Edition { seed: 1, has_answers: true }).text
+  text = quotient_page_of(Lattice(Sample.d4.lettered("rs")), 2)
   expect text.contains("r = (1 2 3 4), s = (1 3)")
     and text.contains("<li><b>rsN</b> = \{rs, sr}</li>")
   expect text.contains("The inverse of s is s, and s · e · s = e, s · r² · s = r².")
 }
 
 test "G/G has no exercises, and says so" {
-  text = quotient_page(:s3, 5)
+  text = quotient_page_of(Sample.s3.lattice(), 5)
   expect text.contains("G/N is too small to ask about.") and not text.contains("Worked answers")
 }
 
 // In one part, this table would be 188 mm wide in DejaVu Serif, and the page has room for 180.
 test "a quotient's table leaves room for the N in each name" {
   written = "(); (21 61 99 63)(14 60 58 7)(44 30); (14 60 61)(58 7 63)(44 30); (14 61 60)(58 63 7)"
-  quotient = Quotient(Lattice(group.generate(samples.parse_all(written))), 9)
-  text = quotient_handout(quotient, Edition { seed: 1, has_answers: true }).text
+  text = quotient_page_of(samples.lattice_of(written), 9)
   expect text.contains("The columns are split into 2 parts.")
 }
 
 fn pages_of_s4(chosen: Str) -> Text {
-  (whole, edition) = (Lattice(Sample.s4.lettered(chosen)), Edition { seed: 1, has_answers: true })
+  whole = Lattice(Sample.s4.lettered(chosen))
   klein = normal.find_all(whole)[1]
-  handout(whole, edition).text + quotient_handout(Quotient(whole, klein), edition).text
+  page_of(whole) + quotient_page_of(whole, klein)
 }
 
 // These pages have every sentence that has an unknown. Their Greek letters can only be generators.

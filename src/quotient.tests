@@ -1,12 +1,10 @@
 import ./names { list_text }
 import ./samples { Sample }
 
-fn sample_lattice(sample: Sample) -> Lattice { Lattice(group.generate(sample.generators())) }
-
 fn labels(lattice: Lattice) -> List<Text> { lattice.ids().map(id => lattice.label(id)) }
 
 test "the square's symmetries, by their centre" {
-  quotient = Quotient(sample_lattice(:d4), 2)
+  quotient = Quotient(Sample.d4.lattice(), 2)
   (whole, factor) = (quotient.whole.group, quotient.lattice.group)
   expect list_text(factor, factor.elements()) == "N, aN, bN, abN"
   expect factor.elements().map(coset => list_text(whole, quotient.members(coset)))
@@ -15,16 +13,16 @@ test "the square's symmetries, by their centre" {
   expect quotient.lattice.maximal == [[], [0], [0], [0], [1, 2, 3]]
 }
 
-expect labels(Quotient(sample_lattice(:s3), 0).lattice)
+expect labels(Quotient(Sample.s3.lattice(), 0).lattice)
   == ["\{N}", "H₁/N", "H₂/N", "H₃/N", "H₄/N", "G/N"]
 
-expect labels(Quotient(sample_lattice(:s3), 5).lattice) == ["G/N"]
+expect labels(Quotient(Sample.s3.lattice(), 5).lattice) == ["G/N"]
 
 // The elements of S3 are e, a, b, a², ab and ba, and H₁ is {e, b}.
-expect Quotient(sample_lattice(:s3), 1) fails NotNormal { x: 1, h: 2 }
+expect Quotient(Sample.s3.lattice(), 1) fails NotNormal { x: 1, h: 2 }
 
 test "whichever members are multiplied, the result is in the coset that the table gives" {
-  whole = sample_lattice(each(Sample.all))
+  whole = each(Sample.all).lattice()
   for id in normal.find_all(whole) {
     quotient = Quotient(whole, id)
     factor = quotient.lattice.group
@@ -39,7 +37,7 @@ test "whichever members are multiplied, the result is in the coset that the tabl
 }
 
 test "the subgroups of G/N are those of G that contain N, in the same order" {
-  whole = sample_lattice(each(Sample.all))
+  whole = each(Sample.all).lattice()
   for id in normal.find_all(whole) {
     expect Quotient(whole, id).lattice.numbers
       == whole.ids().filter(outer => whole.members(id).all(h => whole.subgroups[outer][h]))

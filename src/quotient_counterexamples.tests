@@ -1,4 +1,3 @@
-import ./lattice { Lattice }
 import ./samples { Sample }
 
 // The statements that are false when N is the subgroup with this number: on orders, and on
@@ -15,7 +14,7 @@ const cases: List<(Sample, Int, Text)> = [
 
 test "a counterexample is found just when the statement is false" {
   (sample, normal, false_statements) = each(cases)
-  quotient = Quotient(Lattice(group.generate(sample.generators())), normal)
+  quotient = Quotient(sample.lattice(), normal)
   var rng = random.new(each(1, 2))
   for i, statement in Statement.all {
     expect (find(quotient, statement, edit rng) is none) == (false_statements[i] == '.')

@@ -1,12 +1,9 @@
-import ./lattice { Lattice }
 import ./normal
 import ./samples { Sample }
 
-fn sample_lattice(sample: Sample) -> Lattice { Lattice(group.generate(sample.generators())) }
-
 // The square's symmetries are e, a, b, a², ab, ba, a³ and a²b, and their cosets by the centre are
 // N, aN, bN and abN. These answers were worked by hand.
-fn square() -> Quotient { Quotient(sample_lattice(:d4), 2) }
+fn square() -> Quotient { Quotient(Sample.d4.lattice(), 2) }
 
 expect product(square(), 2, 1) == Exercise {
   question: "Work out bN · aN in G/N from the cycles, and check it against the table.",
@@ -26,7 +23,7 @@ expect show_normal(square()).answer[..3] == [
 ]
 
 test "a generator that's repeated, or is the identity, is used under its own letter" {
-  s3 = Lattice(group.generate(samples.parse_all("(1 2 3); (); (1 2); (2 1)")))
+  s3 = samples.lattice_of("(1 2 3); (); (1 2); (2 1)")
   expect show_normal(Quotient(s3, 4)).answer[2..5] == [
     "The inverse of b is e, and b · e · e = e, b · a · e = a, b · a² · e = a².",
     "The inverse of c is c, and c · e · c = e, c · a · c = a², c · a² · c = a.",
@@ -44,7 +41,7 @@ expect multiply_twice(square(), (1, 2), (6, 7)) == Exercise {
 }
 
 test "the second product has other members of the same cosets, and neither is N" {
-  whole = sample_lattice(each(Sample.all))
+  whole = each(Sample.all).lattice()
   var rng = random.new(each(1, 2))
   for id in normal.find_all(whole).filter(id => 0 < id < whole.subgroups.size - 1) {
     quotient = Quotient(whole, id)
@@ -58,7 +55,7 @@ test "the second product has other members of the same cosets, and neither is N"
 
 test "nothing is asked if N is \{e} or G" {
   var rng = random.new(1)
-  expect choose(Quotient(sample_lattice(:s3), each(0, 5)), edit rng).is_empty()
+  expect choose(Quotient(Sample.s3.lattice(), each(0, 5)), edit rng).is_empty()
 }
 
 expect explain(square(), :other_order(6)) == [

@@ -1,5 +1,6 @@
 // Well-known groups, for the other tests.
 import ./group { Group }
+import ./lattice { Lattice }
 import ./letters { Letters }
 import ./notation
 import ./permutation { Permutation }
@@ -26,6 +27,13 @@ pub fn parse_all(written: Str) -> List<Permutation> {
 }
 
 pub fn Sample.generators(self) -> List<Permutation> { parse_all(@written) }
+
+pub fn Sample.group(self) -> Group { group.generate(@generators()) }
+
+pub fn Sample.lattice(self) -> Lattice { Lattice(@group()) }
+
+// For a group that isn't a sample.
+pub fn lattice_of(written: Str) -> Lattice { Lattice(group.generate(parse_all(written))) }
 
 // `chosen` has a character for each generator, which is _ if it keeps its usual letter.
 pub fn choose_letters(chosen: Str, generators: [Permutation]) -> Letters {

@@ -1,7 +1,7 @@
 import ./samples { Sample }
 
 // Its elements are e, a, b, a², ab and ba. These answers were worked by hand.
-fn s3() -> Lattice { Lattice(group.generate(Sample.s3.generators())) }
+fn s3() -> Lattice { Sample.s3.lattice() }
 
 expect generated_subgroup(s3(), 2, 4) == Exercise {
   question: "Which subgroup do b and ab generate?",

@@ -18,16 +18,16 @@ table subgroup_count(sample: Sample) -> Int {
 
 test "well-known groups have their well-known numbers of subgroups" {
   sample = each(Sample.all)
-  expect find_all(group.generate(sample.generators())).size == subgroup_count(sample)
+  expect find_all(sample.group()).size == subgroup_count(sample)
 }
 
 test "the subgroups of S3, smallest first" {
-  expect find_all(group.generate(Sample.s3.generators())).map(members)
+  expect find_all(Sample.s3.group()).map(members)
     == [[0], [0, 2], [0, 4], [0, 5], [0, 1, 3], [0, 1, 2, 3, 4, 5]]
 }
 
 test "they're the closed subsets that trying every subset but the empty one finds" {
-  small = group.generate(each(Sample.all.filter(sample => sample.order <= 12)).generators())
+  small = each(Sample.all.filter(sample => sample.order <= 12)).group()
   var closed = List<List<Element>>()
   for bits in 1..(1 << small.order()) {
     chosen = small.elements().filter(x => ((bits >> x) & 1) == 1)
