@@ -6,7 +6,7 @@ test "well-known groups have their well-known orders" {
   expect expand(sample.generators()).elements.size == sample.order
 }
 
-test "of two products that are equally short, the first in the alphabet is the name" {
+test "of two products that are equally short, the one with the earlier generator is the name" {
   s3 = expand(Sample.s3.generators())
   expect s3.words == [[], [0], [1], [0, 0], [0, 1], [1, 0]]
   expect s3.elements.map(cycle_text) == ["()", "(1 2 3)", "(1 2)", "(1 3 2)", "(1 3)", "(2 3)"]
