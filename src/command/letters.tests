@@ -128,3 +128,13 @@ test "the help shows how to choose a letter" with scenarios {
     expect run_command("--help").stdout.contains("\"r=(1 2 3 4)\"")
   })
 }
+
+test "e may be chosen for the identity, and for nothing else" with scenarios {
+  with_tool(() => {
+    expect run_lettered("'e=()' --normal")
+      == CommandResult { stdout: "G (order 1, quotient trivial, centre, commutator): e\n" }
+
+    stderr = "handouts: can't use \"e=(1 2)\": e is the identity's name. Choose another letter\n"
+    expect run_lettered("'(1 2 3)' 'e=(1 2)'") == CommandResult { exit_code: 2, stderr }
+  })
+}

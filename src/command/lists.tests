@@ -58,3 +58,43 @@ test "with both options, the list is that of the quotient" with scenarios {
       == CommandResult { stdout: "G/N (order 1, quotient trivial, centre, commutator): N\n" }
   })
 }
+
+test "a generator that's repeated, or is the identity, uses up a letter" with scenarios {
+  with_tool(() => {
+    stdout = """
+      \{e} (order 1, quotient nonabelian, centre): e
+      H₄ (order 3, quotient cyclic, commutator): e, a, a²
+      G (order 6, quotient trivial): e, a, d, a², ad, da
+
+      """
+    expect run_command("'(1 2 3)' () '[2,3,1]' '2 1' --normal") == CommandResult { stdout }
+  })
+}
+
+test "twenty generators are numbered" with scenarios {
+  with_tool(() => {
+    stdout = """
+      \{e} (order 1, quotient nonabelian, centre): e
+      H₄ (order 3, quotient cyclic, commutator): e, g₁, g₁²
+      G (order 6, quotient trivial): e, g₁, g₂₀, g₁², g₁g₂₀, g₂₀g₁
+
+      """
+    expect run_command("'(1 2 3)' {"() ".repeat(18)}'(1 2)' --normal") == CommandResult { stdout }
+  })
+}
+
+test "a repeated product is bracketed only where that's shorter" with scenarios {
+  with_tool(() => {
+    stdout = """
+      \{e} (order 1, quotient nonabelian): e
+      H₇ (order 2, quotient nonabelian, centre): e, (ab)³
+      H₈ (order 3, quotient abelian, commutator): e, abab, baba
+      H₁₂ (order 6, quotient cyclic): e, a, bab, abab, baba, ababa
+      H₁₃ (order 6, quotient cyclic): e, b, aba, abab, baba, babab
+      H₁₄ (order 6, quotient cyclic): e, ab, ba, abab, baba, (ab)³
+      G (order 12, quotient trivial): e, a, b, ab, ba, aba, bab, abab, baba, ababa, babab, (ab)³
+
+      """
+    expect run_command("'(2 6)(3 5)' '(1 2)(3 6)(4 5)' --normal") == CommandResult { stdout }
+  })
+}

@@ -18,6 +18,8 @@ test "a file that can't be written is reported" with scenarios {
   with_tool(() => {
     stderr = "handouts: can't write the handout: \"nowhere/a.html\": no such file or folder\n"
     expect run_command("(12) -o nowhere/a.html") == CommandResult { exit_code: 3, stderr }
+    expect run_command("'(1 2)' --normal -o nowhere/a.html")
+      == CommandResult { exit_code: 3, stderr }
   })
 }
 
@@ -25,6 +27,7 @@ test "a group of more than sixty elements is refused" with scenarios {
   with_tool(() => {
     stderr = "handouts: these permutations make more than 60 elements\n"
     expect run_command("(12345) (12)") == CommandResult { exit_code: 1, stderr }
+    expect run_command("'(1 2 3 4 5)' '(1 2)'") == CommandResult { exit_code: 1, stderr }
   })
 }
 
@@ -76,6 +79,10 @@ test "a clash names both arguments, even if the group would be too large" with s
     stderr = "handouts: \"b=(12345)\" and \"(12)\" would both be called b. "
       + "Choose another letter for one of them\n"
     expect run_lettered("'b=(12345)' (12)") == CommandResult { exit_code: 2, stderr }
+    expect run_lettered("'b=(1 2 3)' '(1 2)'") == CommandResult {
+      exit_code: 2,
+      stderr: stderr.replace("(12345)", "(1 2 3)").replace("(12)", "(1 2)"),
+    }
   })
 }
 
