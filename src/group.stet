@@ -54,10 +54,18 @@ spec fn are_products(elements: [Permutation], x: Int, row: [Int]) -> Bool {
   }
 }
 
-pub fn generate(generators: [Permutation]) -> Group {
+pub fn generate(generators: [Permutation], letters: Letters) -> Group {
+  proved require letters.of_generators.size == generators.size
   claim terminates
   claim if succeeds {
     identical(result.expansion.generators, generators) and not result.is_quotient()
+  }
+
+  // The letters are kept as given. The elements, their words and the table don't depend on them.
+  claim if succeeds {
+    identical(result.letters, letters)
+      and identical(result.expansion, expand(generators))
+      and every x, row in result.products { row == table_row(result.expansion, x) }
   }
 
   claim if fails { makes_over_sixty(generators) }
@@ -74,19 +82,7 @@ pub fn generate(generators: [Permutation]) -> Group {
   }
 
   proof laws.hold_of_permutations(expanded, products)
-  Group {
-    expansion: expanded,
-    first_members: none,
-    products,
-    letters: Letters.usual(generators.size),
-  }
-}
-
-pub fn Group.rename(edit self, take letters: Letters) {
-  require letters.of_generators.size == @expansion.generators.size
-  claim identical(self, Group { ..old self, letters: old letters })
-
-  @letters = letters
+  Group { expansion: expanded, first_members: none, products, letters }
 }
 
 // Whether `coset_of` sorts the elements into sets with these first members, the identity's first,

@@ -3,7 +3,8 @@
 import ./names { lowered }
 import ./permutation { Permutation, identity }
 
-// The identity is e, the exercises' unknowns are x, y and z, and i, l and o look like digits.
+// This skips e, which is the identity, and i, l and o, which look like digits. It stops before x
+// and y, the usual unknowns.
 const alphabet: Str = "abcdfghjkmnpqrstuvw"
 
 pub type Letters { pub readonly of_generators: List<Text>, pub readonly unknowns: Unknowns }
@@ -25,12 +26,6 @@ pub fn Unknowns.conjugate(self) -> Text { "{@x}{@h}{@x}⁻¹" }
 
 // Why a name would mean two different elements. The numbers are generators' positions.
 pub type Clash = with_identity(Int) | between(Int, Int, letter: Text)
-
-pub fn Letters.usual(count: Size) -> Letters {
-  of_generators = List.filled_by(count, position => usual_letter(position, count))
-  unknowns = free_unknowns(of_generators)
-  Letters { of_generators, unknowns }
-}
 
 // `chosen` has an entry for each generator, which is none if it keeps its usual letter.
 pub fn Letters.new(chosen: [Text?], generators: [Permutation]) -> Letters {

@@ -30,7 +30,7 @@ test "the usual letters are never refused" {
   count = each(1..=25)
   generators = List.filled_by(count, i => samples.parse_all("(1 {i + 2})")[0])
   expect samples.choose_letters("_".repeat(count), generators).of_generators
-    == Letters.usual(count).of_generators
+    == List.filled_by(count, position => usual_letter(position, count))
 }
 
 fn unknowns_beside(chosen: Str) -> Text {

@@ -50,9 +50,7 @@ fn read_group(arguments: [Text]) -> Group {
     fail Failure.clashing_letters(why_letters_clash(arguments, clash))
   }
 
-  var generated = group.generate(generators) catch _ { fail Failure.too_many_elements }
-  generated.rename(assigned)
-  generated
+  group.generate(generators, assigned) catch _ { fail Failure.too_many_elements }
 }
 
 fn why_letters_clash(arguments: [Text], clash: Clash) -> Text {

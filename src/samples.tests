@@ -28,12 +28,21 @@ pub fn parse_all(written: Str) -> List<Permutation> {
 
 pub fn Sample.generators(self) -> List<Permutation> { parse_all(@written) }
 
-pub fn Sample.group(self) -> Group { group.generate(@generators()) }
+pub fn Sample.group(self) -> Group { group_of(@written) }
 
-pub fn Sample.lattice(self) -> Lattice { Lattice(@group()) }
+pub fn Sample.lattice(self) -> Lattice { lattice_of(@written) }
+
+pub fn Sample.lettered(self, chosen: Str) -> Group {
+  group.generate(@generators(), choose_letters(chosen, @generators()))
+}
 
 // For a group that isn't a sample.
-pub fn lattice_of(written: Str) -> Lattice { Lattice(group.generate(parse_all(written))) }
+pub fn lattice_of(written: Str) -> Lattice { Lattice(group_of(written)) }
+
+fn group_of(written: Str) -> Group {
+  generators = parse_all(written)
+  group.generate(generators, choose_letters("_".repeat(generators.size), generators))
+}
 
 // `chosen` has a character for each generator, which is _ if it keeps its usual letter.
 pub fn choose_letters(chosen: Str, generators: [Permutation]) -> Letters {
@@ -41,10 +50,4 @@ pub fn choose_letters(chosen: Str, generators: [Permutation]) -> Letters {
     chosen.char_list().map(char => if char == '_' { none } else { some("{char}") }),
     generators,
   )
-}
-
-pub fn Sample.lettered(self, chosen: Str) -> Group {
-  var generated = group.generate(@generators())
-  generated.rename(choose_letters(chosen, @generators()))
-  generated
 }
