@@ -42,15 +42,27 @@ spec fn are_maximal(group: Group, all: [Subset], outer: [Bool], ids: [Int]) -> B
     and every id in 0..all.size { ids.has(id) == is_maximal(group, all[id], outer) }
 }
 
+// Each subgroup's number is its position.
 pub fn Lattice.new(take group: Group) -> Lattice {
   claim identical(result.group, old group)
 
   all = subgroups.find_all(group)
-  maximal = all.map(outer => find_maximal(group, all, outer))
-  Lattice { group, subgroups: all, maximal, numbers: List.filled_by(all.size, id => id) }
+  numbers = List.filled_by(all.size, id => id)
+  Lattice.numbered(group, all, numbers)
 }
 
-pub fn Lattice.renumber(edit self, take numbers: List<Int>) { @numbers = numbers }
+pub fn Lattice.numbered(
+  take group: Group,
+  take all: List<Subset>,
+  take numbers: List<Int>,
+) -> Lattice {
+  proved require are_all_subgroups(group, all) and numbers.size == all.size
+  claim identical(result.group, old group)
+  claim result.subgroups == old all and result.numbers == old numbers
+
+  maximal = all.map(outer => find_maximal(group, all, outer))
+  Lattice { group, subgroups: all, maximal, numbers }
+}
 
 fn find_maximal(group: Group, all: [Subset], outer: Subset) -> List<SubgroupId> {
   proved require are_all_subgroups(group, all)

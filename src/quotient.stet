@@ -72,10 +72,10 @@ pub fn Quotient.new(whole: Lattice, id: SubgroupId) -> Quotient {
   coset_of = group.elements().map(x => find_coset(group, members, firsts, x))
   proof sorts_into_cosets(group, members, firsts, coset_of)
   proof cosets_can_be_multiplied(group, whole.subgroups[id], members, firsts, coset_of)
-  var lattice = Lattice(group.quotient(firsts, coset_of))
-  numbers = lattice.subgroups.map(subset => union_id(whole, coset_of, lattice.group, subset))
-  lattice.renumber(numbers)
-  Quotient { whole, normal: id, coset_of, lattice }
+  factor = group.quotient(firsts, coset_of)
+  all = subgroups.find_all(factor)
+  numbers = all.map(subset => union_id(whole, coset_of, factor, subset))
+  Quotient { whole, normal: id, coset_of, lattice: Lattice.numbered(factor, all, numbers) }
 }
 
 fn find_coset(group: Group, members: [Element], firsts: [Element], x: Element) -> Coset {
