@@ -8,7 +8,7 @@ import ./letters { Letters }
 import ./normal
 import ./normal_list
 import ./notation { Generator }
-import ./page { Printout }
+import ./page { Edition }
 import ./quotient { Quotient }
 
 // Writes a handout, as an HTML page, about the group that some permutations generate.
@@ -43,34 +43,54 @@ fn read_group(arguments: [Text]) -> Group {
   group.generate(generators, assigned) catch _ { fail Failure.too_many_elements }
 }
 
+// What the page or the list is about.
+type Subject = whole(Lattice) | quotient(Quotient)
+
+fn read_subject(options: Options) -> Subject {
+  whole = Lattice(read_group(options.permutations))
+  if options.quotient is some(wanted) {
+    :quotient(quotient_by(whole, wanted))
+  } else {
+    :whole(whole)
+  }
+}
+
+fn quotient_by(whole: Lattice, wanted: Str) -> Quotient {
+  id = normal.find_named(whole, wanted) else fail Failure.no_such_subgroup(wanted)
+  Quotient(whole, id) catch witness { fail Failure.not_normal(whole, id, witness) }
+}
+
 fn run(options: Options) {
-  printout = write(Lattice(read_group(options.permutations)), options)
-  io.save_or_print(options.out?.path(), add => add(printout.text)) catch e {
-    fail Failure.not_written(e)
+  subject = read_subject(options)
+  if options.normal { write_list(subject, options) } else { write_handout(subject, options) }
+}
+
+fn write_list(subject: Subject, options: Options) {
+  list = match subject {
+    :whole(lattice) => normal_list.write(lattice)
+    :quotient(quotient) => normal_list.write(quotient.lattice)
   }
 
-  if printout.is_diagram_too_small {
+  save_or_print(list, options.out)
+}
+
+fn write_handout(subject: Subject, options: Options) {
+  edition = Edition { seed: options.seed, has_answers: not options.no_answers }
+  handout = match subject {
+    :whole(lattice) => page.handout(lattice, edition)
+    :quotient(quotient) => page.quotient_handout(quotient, edition)
+  }
+
+  save_or_print(handout.text, options.out)
+  if handout.is_diagram_too_small {
     Log.line(
       "handouts: the diagram's names will be too small to read on paper, but the list of subgroups has the same in words"
     )
   }
 }
 
-fn write(whole: Lattice, options: Options) -> Printout {
-  edition = page.Edition { seed: options.seed, has_answers: not options.no_answers }
-  if options.quotient is some(wanted) {
-    chosen = quotient_by(whole, wanted)
-    if options.normal { return Printout { text: normal_list.write(chosen.lattice) } }
-    return page.quotient_handout(chosen, edition)
-  }
-
-  if options.normal { return Printout { text: normal_list.write(whole) } }
-  page.handout(whole, edition)
-}
-
-fn quotient_by(whole: Lattice, wanted: Str) -> Quotient {
-  id = normal.find_named(whole, wanted) else fail Failure.no_such_subgroup(wanted)
-  Quotient(whole, id) catch witness { fail Failure.not_normal(whole, id, witness) }
+fn save_or_print(text: Str, out: cli.File?) {
+  io.save_or_print(out?.path(), add => add(text)) catch e { fail Failure.not_written(e) }
 }
 
 fn main() -> u8 {

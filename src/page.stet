@@ -14,16 +14,16 @@ const style: Html = embed "style.html"
 
 pub data Edition { seed: Int, has_answers: Bool }
 
-pub data Printout { text: Text, is_diagram_too_small: Bool = false }
+pub data Handout { text: Text, is_diagram_too_small: Bool }
 
-pub fn handout(lattice: Lattice, edition: Edition) -> Printout {
+pub fn handout(lattice: Lattice, edition: Edition) -> Handout {
   group = lattice.group
   opening: Html = "{introduction(group)}\n{element_list(group, "Elements")}"
   chosen = exercises.choose(lattice, edition.seed)
   assemble("A group of order {group.order()}", opening, lattice, chosen, edition)
 }
 
-pub fn quotient_handout(quotient: Quotient, edition: Edition) -> Printout {
+pub fn quotient_handout(quotient: Quotient, edition: Edition) -> Handout {
   (whole, lattice) = (quotient.whole.group, quotient.lattice)
   opening: Html =
     "{introduction(whole)}\n{element_list(whole, "Elements of G")}\n{coset_list(quotient)}"
@@ -37,7 +37,7 @@ fn assemble(
   lattice: Lattice,
   chosen: [Exercise],
   edition: Edition,
-) -> Printout {
+) -> Handout {
   (group, arranged) = (lattice.group, layout.arrange(lattice))
   answers: Html = if edition.has_answers and not chosen.is_empty() {
     answer_list(chosen)
@@ -65,7 +65,7 @@ fn assemble(
     </html>
 
     """
-  Printout { text: html.into_text(), is_diagram_too_small: diagram.is_too_small_to_read(arranged) }
+  Handout { text: html.into_text(), is_diagram_too_small: diagram.is_too_small_to_read(arranged) }
 }
 
 fn introduction(group: Group) -> Html {
