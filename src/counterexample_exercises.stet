@@ -1,11 +1,12 @@
 // Exercises that ask for a counterexample.
 import random
 import ./cosets { are_nested, cosets_agree, left_coset, representatives, right_coset }
-import ./counterexamples { Counterexample, Statement, Witness, is_genuine, is_true_of }
+import ./counterexamples { Counterexample, Statement, is_genuine, is_true_of }
 import ./exercises { Exercise }
 import ./group { Element, Group }
 import ./lattice { Lattice, SubgroupId }
 import ./names { group_name, name, set_text, unknowns, worked }
+import ./normality { Witness, is_witness }
 
 pub fn choose(lattice: Lattice, edit rng: random.Rng) -> List<Exercise> {
   // A counterexample is asked for whenever the group has one, and never to a statement that's true.
@@ -70,11 +71,11 @@ fn explain(lattice: Lattice, example: Counterexample) -> List<Text> {
       "Their union has {name(group, x)} from H and {name(group, y)} from K.",
       "But {worked(group, x, y)} is in neither, so the union isn't closed.",
     ]
-    :not_normal(witness) => [
-      "Take H = {described(lattice, witness.subgroup)}.",
-      why_not_normal(lattice, "H", witness),
+    :not_normal(id, witness) => [
+      "Take H = {described(lattice, id)}.",
+      why_not_normal(lattice, "H", id, witness),
     ]
-    :not_transitive(witness, middle) => why_not_transitive(lattice, witness, middle)
+    :not_transitive(inner, middle, witness) => why_not_transitive(lattice, inner, middle, witness)
     :missing_order(divisor) => [
       "Take {divisor}, which divides {group.order()}.",
       "The list has every subgroup of {group_name(group)}. Their orders are {orders_text(lattice)}, and never {divisor}.",
@@ -95,35 +96,33 @@ fn orders_text(lattice: Lattice) -> Text {
   Set.of(lattice.ids().map(id => lattice.order_of(id))).map(order => "{order}").join(", ")
 }
 
-fn why_not_transitive(lattice: Lattice, witness: Witness, middle: SubgroupId) -> List<Text> {
-  proved require is_genuine(lattice, :not_transitive(witness, middle))
+fn why_not_transitive(
+  lattice: Lattice,
+  inner: SubgroupId,
+  middle: SubgroupId,
+  witness: Witness,
+) -> List<Text> {
+  proved require is_genuine(lattice, :not_transitive(inner, middle, witness))
 
   group = lattice.group
-  (inner, outer, all) =
-    (lattice.members(witness.subgroup), lattice.members(middle), group.elements())
+  (k, h, all) = (lattice.members(inner), lattice.members(middle), group.elements())
   spec subsets = lattice.subgroups
-  proof cosets.normal_means_cosets_agree(
-    group,
-    subsets[witness.subgroup],
-    subsets[middle],
-    inner,
-    outer,
-  )
-  proof cosets.normal_means_cosets_agree(group, subsets[middle], all.map(_ => true), outer, all)
+  proof normality.normal_means_cosets_agree(group, subsets[inner], subsets[middle], k, h)
+  proof normality.normal_means_cosets_agree(group, subsets[middle], all.map(_ => true), h, all)
   [
-    "Take K = {described(lattice, witness.subgroup)} and H = {described(lattice, middle)}.",
-    "K is normal in H: {why_normal(group, "K", inner, outer)}.",
-    "H is normal in {group_name(group)}: {why_normal(group, "H", outer, all)}.",
-    why_not_normal(lattice, "K", witness),
+    "Take K = {described(lattice, inner)} and H = {described(lattice, middle)}.",
+    "K is normal in H: {why_normal(group, "K", k, h)}.",
+    "H is normal in {group_name(group)}: {why_normal(group, "H", h, all)}.",
+    why_not_normal(lattice, "K", inner, witness),
   ]
 }
 
-fn why_not_normal(lattice: Lattice, letter: Str, witness: Witness) -> Text {
-  proved require lattice.group.has(witness.x)
+fn why_not_normal(lattice: Lattice, letter: Str, id: SubgroupId, witness: Witness) -> Text {
+  proved require is_witness(lattice, id, witness)
 
   group = lattice.group
   x = name(group, witness.x)
-  right = set_text(group, right_coset(group, lattice.members(witness.subgroup), witness.x))
+  right = set_text(group, right_coset(group, lattice.members(id), witness.x))
   "The coset {x} · {letter} has {worked(group, witness.x, witness.h)}, which isn't in "
     + "{letter} · {x} = {right}. So {letter} is not normal in {group_name(group)}."
 }

@@ -12,7 +12,7 @@ expect explain(Sample.s3.lattice(), :open_union(1, 2, 2, 4)) == [
   "But b · ab = a² is in neither, so the union isn't closed.",
 ]
 
-expect explain(Sample.s3.lattice(), :not_normal(Witness { subgroup: 1, x: 1, h: 2 })) == [
+expect explain(Sample.s3.lattice(), :not_normal(1, Witness { x: 1, h: 2 })) == [
   "Take H = H₁ = \{e, b}.",
   "The coset a · H has a · b = ab, which isn't in H · a = \{a, ba}. So H is not normal in G.",
 ]

@@ -1,10 +1,12 @@
 // Statements that are true of some groups and false of others, and the search for counterexamples.
 import random
-import ./cosets { is_in_right_coset, is_normal_in, normality_failure }
 import ./group { Element, Group, identity }
 import ./lattice { Lattice, SubgroupId, is_strictly_inside }
 import ./letters { Unknowns }
 import ./names { group_name, identity_name, unknowns }
+import ./normality {
+  Witness, find_witness, find_witness_in, is_normal_in, is_normal_subgroup, is_witness,
+}
 import ./subgroups { Subset, escaping_pair, is_subgroup, is_subset }
 
 pub type Statement =
@@ -50,11 +52,11 @@ pub spec fn is_true_of(group: Group, statement: Statement) -> Bool {
       if is_subgroup(group, h) and is_subgroup(group, k) { is_union_closed(group, h, k) }
     }
     :subgroups_are_normal => every h: Subset {
-      if is_subgroup(group, h) { is_normal(group, h) }
+      if is_subgroup(group, h) { is_normal_subgroup(group, h) }
     }
     :normality_is_transitive => every k: Subset, h: Subset {
       if is_subgroup(group, k) and is_subgroup(group, h) and is_normal_chain(group, k, h) {
-        is_normal(group, k)
+        is_normal_subgroup(group, k)
       }
     }
     :lagrange_has_a_converse => every divisor in 1..=order {
@@ -77,7 +79,7 @@ spec fn is_union_closed(group: Group, h: [Bool], k: [Bool]) -> Bool {
 // Whether K is normal in H, and H is normal in the group.
 spec fn is_normal_chain(group: Group, k: [Bool], h: [Bool]) -> Bool {
   opaque
-  is_subset(k, h) and is_normal_in(group, k, h) and is_normal(group, h)
+  is_subset(k, h) and is_normal_in(group, k, h) and is_normal_subgroup(group, h)
 }
 
 pub type Counterexample =
@@ -86,12 +88,11 @@ pub type Counterexample =
   | involutions(x: Element, y: Element)
   // x is in the first subgroup and y is in the second, but xy is in neither.
   | open_union(first: SubgroupId, second: SubgroupId, x: Element, y: Element)
-  | not_normal(Witness)
-  | not_transitive(Witness, middle: SubgroupId)
+  | not_normal(SubgroupId, Witness)
+  // The inner one is normal in the middle one, which is normal in the group, but the inner one
+  // isn't.
+  | not_transitive(inner: SubgroupId, middle: SubgroupId, Witness)
   | missing_order(divisor: Int)
-
-// Shows that a subgroup H isn't normal: h is in H, but xh isn't in Hx.
-pub data Witness { subgroup: SubgroupId, x: Element, h: Element }
 
 pub fn Counterexample.statement(self) -> Statement {
   match self {
@@ -99,8 +100,8 @@ pub fn Counterexample.statement(self) -> Statement {
     :same_square(_, _) => :square_roots_are_unique
     :involutions(_, _) => :involutions_are_closed
     :open_union(_, _, _, _) => :unions_are_subgroups
-    :not_normal(_) => :subgroups_are_normal
-    :not_transitive(_, _) => :normality_is_transitive
+    :not_normal(_, _) => :subgroups_are_normal
+    :not_transitive(_, _, _) => :normality_is_transitive
     :missing_order(_) => :lagrange_has_a_converse
   }
 }
@@ -123,12 +124,12 @@ pub spec fn is_genuine(lattice: Lattice, example: Counterexample) -> Bool {
       and all[second][y]
       and not all[first][products[x][y]]
       and not all[second][products[x][y]]
-    :not_normal(witness) => is_witness(lattice, witness)
-    :not_transitive(witness, middle) => is_witness(lattice, witness)
+    :not_normal(id, witness) => is_witness(lattice, id, witness)
+    :not_transitive(inner, middle, witness) => is_witness(lattice, inner, witness)
       and 0 <= middle < all.size
-      and is_subset(all[witness.subgroup], all[middle])
-      and is_normal_in(lattice.group, all[witness.subgroup], all[middle])
-      and is_normal(lattice.group, all[middle])
+      and is_subset(all[inner], all[middle])
+      and is_normal_in(lattice.group, all[inner], all[middle])
+      and is_normal_subgroup(lattice.group, all[middle])
     :missing_order(divisor) => divisor >= 1 and order % divisor == 0 and every subset: Subset {
       if is_subgroup(lattice.group, subset) { subset.count(is_member => is_member) != divisor }
     }
@@ -136,27 +137,6 @@ pub spec fn is_genuine(lattice: Lattice, example: Counterexample) -> Bool {
 }
 
 spec fn are_below(end: Int, a: Int, b: Int) -> Bool { 0 <= a < end and 0 <= b < end }
-
-spec fn is_witness(lattice: Lattice, witness: Witness) -> Bool {
-  0 <= witness.subgroup < lattice.subgroups.size
-    and are_below(lattice.group.products.size, witness.x, witness.h)
-    and lattice.subgroups[witness.subgroup][witness.h]
-    and not is_in_right_coset(
-      lattice.group,
-      lattice.subgroups[witness.subgroup],
-      witness.x,
-      witness.h,
-    )
-}
-
-spec fn is_normal(group: Group, subset: [Bool]) -> Bool {
-  opaque
-  every x in 0..subset.size {
-    every h in 0..subset.size {
-      if subset[h] { is_in_right_coset(group, subset, x, h) }
-    }
-  }
-}
 
 // The search tries everything, in a shuffled order so that each seed may find another example.
 pub fn find(lattice: Lattice, statement: Statement, edit rng: random.Rng) -> Counterexample? {
@@ -247,29 +227,17 @@ fn find_escape(lattice: Lattice, first: SubgroupId, second: SubgroupId) -> Count
   if left[x] { :open_union(first, second, x, y) } else { :open_union(second, first, x, y) }
 }
 
-// Returns none if the subgroup is normal.
-fn find_witness(lattice: Lattice, subgroup: SubgroupId) -> Witness? {
-  require 0 <= subgroup < lattice.subgroups.size
-  claim if result is some(witness) {
-    witness.subgroup == subgroup and is_witness(lattice, witness)
-  }
-
-  claim (result is none) == is_normal(lattice.group, lattice.subgroups[subgroup])
-
-  everything = List.filled(lattice.group.order(), true)
-  (x, h) = try normality_failure(lattice.group, lattice.subgroups[subgroup], everything)
-  Witness { subgroup, x, h }
-}
-
 fn find_not_normal(lattice: Lattice, ids: [SubgroupId]) -> Counterexample? {
   proved require are_all_ids(lattice, ids)
   claim (result is none) == is_true_of(lattice.group, :subgroups_are_normal)
-  claim if result is some(example) { example is :not_normal(_) and is_genuine(lattice, example) }
+  claim if result is some(example) {
+    example is :not_normal(_, _) and is_genuine(lattice, example)
+  }
 
   for done, id in ids {
-    invariant every i in 0..done { is_normal(lattice.group, lattice.subgroups[ids[i]]) }
+    invariant every i in 0..done { is_normal_subgroup(lattice.group, lattice.subgroups[ids[i]]) }
 
-    if find_witness(lattice, id) is some(witness) { return :not_normal(witness) }
+    if find_witness(lattice, id) is some(witness) { return :not_normal(id, witness) }
   }
 
   none
@@ -279,14 +247,14 @@ fn find_not_transitive(lattice: Lattice, ids: [SubgroupId]) -> Counterexample? {
   proved require are_all_ids(lattice, ids)
   claim (result is none) == is_true_of(lattice.group, :normality_is_transitive)
   claim if result is some(example) {
-    example is :not_transitive(_, _) and is_genuine(lattice, example)
+    example is :not_transitive(_, _, _) and is_genuine(lattice, example)
   }
 
   spec all = lattice.subgroups
   for done, id in ids {
     invariant every i in 0..done, middle in 0..all.size {
       if is_normal_chain(lattice.group, all[ids[i]], all[middle]) {
-        is_normal(lattice.group, all[ids[i]])
+        is_normal_subgroup(lattice.group, all[ids[i]])
       }
     }
 
@@ -296,14 +264,16 @@ fn find_not_transitive(lattice: Lattice, ids: [SubgroupId]) -> Counterexample? {
 
       (inner, outer) = (lattice.subgroups[id], lattice.subgroups[middle])
       is_chain = is_strictly_inside(inner, outer)
-        and normality_failure(lattice.group, inner, outer) is none
+        and find_witness_in(lattice.group, inner, outer) is none
         and find_witness(lattice, middle) is none
-      if is_chain { return :not_transitive(witness, middle) }
+      if is_chain { return :not_transitive(id, middle, witness) }
     }
   }
 
   prove every id in 0..all.size, middle in 0..all.size {
-    if is_normal_chain(lattice.group, all[id], all[middle]) { is_normal(lattice.group, all[id]) }
+    if is_normal_chain(lattice.group, all[id], all[middle]) {
+      is_normal_subgroup(lattice.group, all[id])
+    }
   }
 
   none

@@ -5,15 +5,15 @@ import ./expansion
 import ./lattice { Lattice, SubgroupId }
 import ./letters { Clash }
 import ./names { name, product_text, unknowns }
+import ./normality { Witness }
 import ./notation { Mistake }
-import ./quotient { NotNormal }
 
 pub type Failure =
   | too_many_elements
   | unreadable(argument: Text, Mistake)
   | clashing_letters(arguments: List<Text>, Clash)
   | no_such_subgroup(wanted: Text)
-  | not_normal(Lattice, SubgroupId, NotNormal)
+  | not_normal(Lattice, SubgroupId, Witness)
   | not_written(io.Error)
 
 pub fn Failure.exit_code(self) -> u8 {

@@ -1,42 +1,10 @@
 // A group's normal subgroups, and the two that have names of their own.
-import ./conjugacy { conjugate }
-import ./cosets { is_in_right_coset, normality_failure }
 import ./group { Element, Group, identity }
 import ./lattice { Lattice, SubgroupId }
 import ./laws
 import ./names { lowered }
-import ./subgroups { Subset, closure, is_increasing, is_subgroup, is_subset }
-
-// Whether h is in the subset, but xhx⁻¹ isn't.
-pub spec fn escapes(group: Group, subset: [Bool], x: Element, h: Element) -> Bool {
-  subset.size == group.products.size
-    and group.has(x)
-    and group.has(h)
-    and subset[h]
-    and not subset[conjugate(group, x, h)]
-}
-
-pub spec fn is_normal_subgroup(group: Group, subset: [Bool]) -> Bool {
-  opaque
-  is_subgroup(group, subset)
-    and every x in 0..subset.size, h in 0..subset.size { not escapes(group, subset, x, h) }
-}
-
-// Returns an x and a member h for which xhx⁻¹ is outside the subgroup, or none if it's normal.
-pub fn escaping_conjugate(lattice: Lattice, id: SubgroupId) -> (Element, Element)? {
-  require 0 <= id < lattice.subgroups.size
-  claim if result is some((x, h)) { escapes(lattice.group, lattice.subgroups[id], x, h) }
-  claim (result is none) == is_normal_subgroup(lattice.group, lattice.subgroups[id])
-
-  (group, subset) = (lattice.group, lattice.subgroups[id])
-
-  // The search is for an xh that's outside Hx, which comes to the same thing.
-  prove every x in 0..subset.size, h in 0..subset.size {
-    is_in_right_coset(group, subset, x, h) == subset[conjugate(group, x, h)]
-  }
-
-  normality_failure(group, subset, List.filled(group.order(), true))
-}
+import ./normality { find_witness, is_normal_subgroup }
+import ./subgroups { Subset, closure, is_increasing, is_subset }
 
 // In the lattice's order.
 pub fn find_all(lattice: Lattice) -> List<SubgroupId> {
@@ -47,7 +15,7 @@ pub fn find_all(lattice: Lattice) -> List<SubgroupId> {
     result.any(id => lattice.subgroups[id] == subset) == is_normal_subgroup(lattice.group, subset)
   }
 
-  ids = lattice.ids().filter(id => escaping_conjugate(lattice, id) is none)
+  ids = lattice.ids().filter(id => find_witness(lattice, id) is none)
   prove every id, subset in lattice.subgroups {
     ids.has(id) == is_normal_subgroup(lattice.group, subset)
   }

@@ -6,7 +6,7 @@ import ./cosets { is_left_multiple, is_transversal, left_coset, representatives 
 import ./group { Element, Group, identity, is_congruence, multiplies_cosets }
 import ./lattice { Lattice, SubgroupId }
 import ./laws
-import ./normal { escapes, is_normal_subgroup }
+import ./normality { Witness, escapes, find_witness, is_normal_subgroup }
 import ./subgroups { are_members, is_increasing, is_subgroup, lists_subgroup }
 
 // An element of G/N.
@@ -56,16 +56,13 @@ spec fn is_union(whole: Lattice, id: SubgroupId, coset_of: [Coset], subset: [Boo
     }
 }
 
-// h is in the subgroup, but xhx⁻¹ isn't.
-pub data NotNormal { x: Element, h: Element }
-
 pub fn Quotient.new(whole: Lattice, id: SubgroupId) -> Quotient {
   require not whole.group.is_quotient() and 0 <= id < whole.subgroups.size
   claim succeeds == is_normal_subgroup(whole.group, whole.subgroups[id])
   claim if succeeds { identical(result.whole, whole) and result.normal == id }
-  claim if fails NotNormal { x, h } { escapes(whole.group, whole.subgroups[id], x, h) }
+  claim if fails Witness { x, h } { escapes(whole.group, whole.subgroups[id], x, h) }
 
-  if normal.escaping_conjugate(whole, id) is some((x, h)) { fail NotNormal { x, h } }
+  if find_witness(whole, id) is some(witness) { fail witness }
 
   (group, members) = (whole.group, whole.members(id))
   firsts = representatives(group, members, group.elements())

@@ -1,4 +1,5 @@
 import ./names { list_text }
+import ./normal
 import ./samples { Sample }
 
 fn labels(lattice: Lattice) -> List<Text> { lattice.ids().map(id => lattice.label(id)) }
@@ -19,7 +20,7 @@ expect labels(Quotient(Sample.s3.lattice(), 0).lattice)
 expect labels(Quotient(Sample.s3.lattice(), 5).lattice) == ["G/N"]
 
 // The elements of S3 are e, a, b, a², ab and ba, and H₁ is {e, b}.
-expect Quotient(Sample.s3.lattice(), 1) fails NotNormal { x: 1, h: 2 }
+expect Quotient(Sample.s3.lattice(), 1) fails Witness { x: 1, h: 2 }
 
 test "whichever members are multiplied, the result is in the coset that the table gives" {
   whole = each(Sample.all).lattice()

@@ -1,12 +1,13 @@
 // Exercises on generated subgroups, cosets and centralizers.
 import random
 import ./conjugacy
-import ./cosets { first_mismatch, left_coset, representatives, right_coset }
+import ./cosets { left_coset, representatives, right_coset }
 import ./exercises { Exercise, pick }
 import ./generation { rounds }
 import ./group { Element, Group, identity }
 import ./lattice { Lattice, SubgroupId }
 import ./names { group_name, identity_name, list_text, name, set_text, setting, unknowns }
+import ./normality { Witness, find_witness }
 
 // More cosets than this are tedious to write out.
 const most_cosets = 6
@@ -64,7 +65,7 @@ fn cosets_of(lattice: Lattice, id: SubgroupId) -> Exercise {
     answer.push("{name(group, x)} · H = {set_text(group, left_coset(group, x, members))}")
   }
 
-  if first_mismatch(group, members, group.elements()) is some(x) {
+  if find_witness(lattice, id) is some(Witness { x, .. }) {
     answer.push(
       "But H · {name(group, x)} = {set_text(group, right_coset(group, members, x))}, "
         + "which differs from {name(group, x)} · H. So H is not normal."

@@ -127,39 +127,14 @@ proof fn cosets_are_apart(
   }
 }
 
-proof fn equal_if_same_members(a: [Element], b: [Element]) {
-  require is_increasing(a) and is_increasing(b)
-  claim (a == b) == every x: Element { a.has(x) == b.has(x) }
-
-  if every x: Element { a.has(x) == b.has(x) } { same_members_sorted(a, b, (x, y) => x < y) }
-}
-
 // xH and Hx have the same size, so if one is inside the other, they're equal.
-proof fn inside_means_equal(group: Group, x: Element, members: [Element]) {
+pub proof fn inside_means_equal(group: Group, x: Element, members: [Element]) {
   require group.has(x) and lists_subgroup(group, members)
   require every h in members { is_right_multiple(group, members, x, group.products[x][h]) }
   claim cosets_agree(group, x, members)
 
+  pigeonhole_in_range(members, h => h, 0, group.order())
   spec left = left_coset(group, x, members)
   spec right = right_coset(group, members, x)
   pigeonhole(left, y => y, right)
-}
-
-// If xH = Hx, the same goes for every y in that coset.
-proof fn agreement_spreads(group: Group, x: Element, members: [Element], y: Element) {
-  require lists_subgroup(group, members) and is_left_multiple(group, x, members, y)
-  require cosets_agree(group, x, members)
-  claim cosets_agree(group, y, members)
-
-  same_coset(group, x, members, y)
-  if members.first_where(h => group.times(h, x) == y) is some(h) {
-    spec undo = group.inverse(h)
-    subgroups.has_inverses(group, members, h)
-    laws.undoes(group, undo, h, x)
-    prove every k in members { is_right_multiple(group, members, y, group.times(k, x)) } by {
-      laws.associative(group, k, undo, y)
-    }
-
-    inside_means_equal(group, y, members)
-  }
 }

@@ -40,7 +40,7 @@ proof fn product_is_well_defined(
     spec moved = conjugacy.conjugate(group, undo, h)
 
     // This is where it matters that N is normal.
-    prove not normal.escapes(group, subset, undo, h)
+    prove not escapes(group, subset, undo, h)
     prove group.times(y, moved) == group.times(h, y) by {
       laws.undoes(group, undo, y, moved)
       laws.undoes(group, y, undo, group.times(h, y))
