@@ -2,7 +2,7 @@
 import random
 import ./cosets { are_nested, cosets_agree, left_coset, representatives, right_coset }
 import ./counterexamples { Counterexample, Statement, is_genuine, is_true_of }
-import ./exercises { Exercise }
+import ./exercises { Exercise, ask_for_counterexamples, counterexample_question }
 import ./group { Element, Group }
 import ./lattice { Lattice, SubgroupId }
 import ./names { group_name, name, set_text, unknowns, worked }
@@ -15,35 +15,16 @@ pub fn choose(lattice: Lattice, edit rng: random.Rng) -> List<Exercise> {
       .filter(statement => not is_true_of(lattice.group, statement))
       .map(statement => question_about(lattice.group, statement))
 
-  var chosen = List<Exercise>()
-  for done, statement in Statement.all {
-    invariant chosen.map(exercise => exercise.question)
-      == Statement.all[..done]
-        .filter(each => not is_true_of(lattice.group, each))
-        .map(each => question_about(lattice.group, each))
-
-    if counterexamples.find(lattice, statement, edit rng) is some(example) {
-      chosen.push(ask_for(lattice, example))
-    }
-  }
-
-  chosen
-}
-
-// Keep this the only place that asks for a counterexample, since its callers have to prove that
-// they hold one.
-fn ask_for(lattice: Lattice, example: Counterexample) -> Exercise {
-  proved require is_genuine(lattice, example)
-  claim result.question == question_about(lattice.group, example.statement())
-
-  Exercise {
-    question: question_about(lattice.group, example.statement()),
-    answer: explain(lattice, example),
-  }
+  ask_for_counterexamples(
+    Statement.all,
+    find: statement => counterexamples.find(lattice, statement, edit rng),
+    question: statement => question_about(lattice.group, statement),
+    explain: example => explain(lattice, example),
+  )
 }
 
 fn question_about(group: Group, statement: Statement) -> Text {
-  "Find a counterexample in {group_name(group)} to this statement: “{statement.text(group)}”"
+  counterexample_question(" in {group_name(group)}", statement.text(group))
 }
 
 fn explain(lattice: Lattice, example: Counterexample) -> List<Text> {

@@ -1,10 +1,11 @@
 import ./samples { Sample }
 
+expect question_about(Sample.s3.group(), :commutative)
+  == "Find a counterexample in G to this statement: “xy = yx for all x and y.”"
+
 // The elements of S3 are e, a, b, a², ab and ba. These answers were worked by hand.
-expect ask_for(Sample.s3.lattice(), :not_commuting(3, 2)) == Exercise {
-  question: "Find a counterexample in G to this statement: “xy = yx for all x and y.”",
-  answer: ["Take x = a² and y = b.", "Then xy = a² · b = ba, but yx = b · a² = ab."],
-}
+expect explain(Sample.s3.lattice(), :not_commuting(3, 2))
+  == ["Take x = a² and y = b.", "Then xy = a² · b = ba, but yx = b · a² = ab."]
 
 expect explain(Sample.s3.lattice(), :open_union(1, 2, 2, 4)) == [
   "Take H = H₁ = \{e, b} and K = H₂ = \{e, ab}.",

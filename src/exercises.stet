@@ -36,6 +36,29 @@ fn choose_usual(
   chosen
 }
 
+// Sets an exercise on each statement that `find` has a counterexample to. Every such exercise comes
+// from here, so none is set without an example in hand.
+pub fn ask_for_counterexamples<Statement, Example>(
+  statements: [Statement],
+  find: fn(Statement) -> Example?,
+  question: fn(Statement) -> Text,
+  explain: fn(Example) -> List<Text>,
+) -> List<Exercise> {
+  var chosen = List<Exercise>()
+  for statement in statements {
+    if find(statement) is some(example) {
+      chosen.push(Exercise { question: question(statement), answer: explain(example) })
+    }
+  }
+
+  chosen
+}
+
+// `setting` says where to look, as in " in G/N", or is empty.
+pub fn counterexample_question(setting: Str, statement: Str) -> Text {
+  "Find a counterexample{setting} to this statement: “{statement}”"
+}
+
 // Picks one of the candidates that make a good exercise, or if there are none, any of them.
 pub fn pick<T: Copy>(edit rng: random.Rng, candidates: [T], is_good: fn(T) -> Bool) -> T? {
   rng.choice(candidates.filter(is_good)) else rng.choice(candidates)

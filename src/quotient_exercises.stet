@@ -2,7 +2,7 @@
 import random
 import ./conjugacy { conjugate }
 import ./element_exercises { from_cycles, powers_text }
-import ./exercises { Exercise, pick }
+import ./exercises { Exercise, ask_for_counterexamples, counterexample_question, pick }
 import ./group { Element, identity }
 import ./names { generator_name, name, product_text, set_text, unknowns, worked }
 import ./quotient { Coset, Quotient }
@@ -15,7 +15,7 @@ pub fn choose(quotient: Quotient, edit rng: random.Rng) -> List<Exercise> {
 
   (first, second) = pick_members(quotient, edit rng)
   [show_normal(quotient), multiply_twice(quotient, first, second)]
-    + ask_for_counterexamples(quotient, edit rng)
+    + compare_with_whole(quotient, edit rng)
 }
 
 // A coset has no cycles of its own, so this multiplies the first member of each.
@@ -95,33 +95,23 @@ fn multiply_twice(quotient: Quotient, first: Factors, second: Factors) -> Exerci
   }
 }
 
-fn ask_for_counterexamples(quotient: Quotient, edit rng: random.Rng) -> List<Exercise> {
+fn compare_with_whole(quotient: Quotient, edit rng: random.Rng) -> List<Exercise> {
   // A counterexample is asked for whenever there is one, and never to a statement that's true.
   claim result.map(exercise => exercise.question)
     == Statement.all
       .filter(statement => not is_true_of(quotient, statement))
       .map(statement => question_about(quotient, statement))
 
-  var chosen = List<Exercise>()
-  for done, statement in Statement.all {
-    invariant chosen.map(exercise => exercise.question)
-      == Statement.all[..done]
-        .filter(each => not is_true_of(quotient, each))
-        .map(each => question_about(quotient, each))
-
-    if quotient_counterexamples.find(quotient, statement, edit rng) is some(example) {
-      chosen.push(Exercise {
-        question: question_about(quotient, statement),
-        answer: explain(quotient, example),
-      })
-    }
-  }
-
-  chosen
+  ask_for_counterexamples(
+    Statement.all,
+    find: statement => quotient_counterexamples.find(quotient, statement, edit rng),
+    question: statement => question_about(quotient, statement),
+    explain: example => explain(quotient, example),
+  )
 }
 
 fn question_about(quotient: Quotient, statement: Statement) -> Text {
-  "Find a counterexample to this statement: “{statement.text(quotient.whole.group)}”"
+  counterexample_question("", statement.text(quotient.whole.group))
 }
 
 fn explain(quotient: Quotient, example: Counterexample) -> List<Text> {
