@@ -37,12 +37,12 @@ pub fn choose(
 pub fn product(group: Group, x: Element, y: Element) -> Exercise {
   Exercise {
     question: "Work out {product_text(group, [x, y])} from the cycles, and check it against the table.",
-    answer: from_cycles(group, x, y),
+    answer: product_steps(group, x, y),
   }
 }
 
 // The steps in multiplying two elements of G, by following each point.
-pub fn from_cycles(group: Group, x: Element, y: Element) -> List<Text> {
+pub fn product_steps(group: Group, x: Element, y: Element) -> List<Text> {
   (left, right, xy) = (group.permutation(x), group.permutation(y), group.times(x, y))
   points = Set.of(left.moved_points() + right.moved_points()).keys().sorted()
   journeys =

@@ -1,7 +1,7 @@
 // Exercises on how a quotient G/N comes from G.
 import random
 import ./conjugacy { conjugate }
-import ./element_exercises { from_cycles, powers_text }
+import ./element_exercises { product_steps, powers_text }
 import ./exercises { Exercise, ask_for_counterexamples, counterexample_question, pick }
 import ./group { Element, identity }
 import ./names { generator_name, name, product_text, set_text, unknowns, worked }
@@ -27,7 +27,7 @@ pub fn product(quotient: Quotient, left: Coset, right: Coset) -> Exercise {
   var answer: List<Text> = [
     "Take {name(whole, x)} from {name(factor, left)}, and {name(whole, y)} from {name(factor, right)}.",
   ]
-  answer.append(from_cycles(whole, x, y))
+  answer.append(product_steps(whole, x, y))
   answer.push("That is in {described(quotient, coset)}, so {asked} = {name(factor, coset)}.")
   Exercise {
     question: "Work out {asked} in G/N from the cycles, and check it against the table.",

@@ -7,6 +7,7 @@ import ./generation { rounds }
 import ./group { Element, Group, identity }
 import ./lattice { Lattice, SubgroupId }
 import ./names { group_name, identity_name, list_text, name, set_text, setting, unknowns }
+import ./normal
 import ./normality { Witness, find_witness }
 
 // More cosets than this are tedious to write out.
@@ -29,7 +30,8 @@ pub fn choose(lattice: Lattice, edit rng: random.Rng) -> List<Exercise> {
     chosen.push(cosets_of(lattice, id))
   }
 
-  off_center = group.elements().filter(x => not group.elements().all(y => group.commute(x, y)))
+  center = lattice.subgroups[normal.center(lattice)]
+  off_center = group.elements().filter(x => not center[x])
   if rng.choice(off_center) is some(x) { chosen.push(centralizer(lattice, x)) }
   chosen
 }
