@@ -1,18 +1,7 @@
-// Splits the multiplication table into parts that fit across the page. Lengths are in pixels, and
-// the sizes of type, padding and borders are those of style.html.
+// Splits the multiplication table into parts that fit across the page. Lengths are in pixels.
 import ./font { bold_width, regular_width, units_per_em }
 import ./group { Element }
-
-const page_width = 680  // 180 mm
-const border = 1
-
-// A cell's padding, on both sides together, and its least width are in tenths of an em.
-pub table TableStyle | class: Str       | points: Int | padding: Int {
-  roomy              | "products"       | 11          | 8
-  dense              | "products dense" | 8           | 6
-}
-
-const least_cell_width = 16
+import ./sheet { TableStyle, border_pixels, least_cell_width, pixel, point, upright_width }
 
 // `labels` has each element's name. Every part repeats the column that has the rows' names.
 pub fn split(labels: [Text], style: TableStyle) -> List<List<Element>> {
@@ -24,13 +13,16 @@ pub fn split(labels: [Text], style: TableStyle) -> List<List<Element>> {
   widest = labels.map(label => regular_width(label)).max() else panic("a group isn't empty")
   widths = labels.map(label => column_width(max(bold_width(label), widest), style))
   names_width = widths.max() else panic("a group isn't empty")
-  split_to_fit(widths, room: page_width - border - names_width)
+  split_to_fit(widths, room: upright_width - border_pixels - names_width)
 }
 
-// Includes the border on one side. It's rounded up, since a browser may do that.
+// `text_width` is in the font's units. The result includes the border on one side, and is rounded
+// up, since a browser may do that.
 fn column_width(text_width: Int, style: TableStyle) -> Int {
-  tenths = max(10 * text_width, least_cell_width * units_per_em) + style.padding * units_per_em
-  (tenths * style.points * 96).ceil_div(10 * units_per_em * 72) + border
+  // This counts tenths of the font's units, since the style's sizes are in tenths of an em.
+  cell = max(10 * text_width, least_cell_width * units_per_em) + style.padding * units_per_em
+  em = style.points * point
+  (cell * em).ceil_div(10 * units_per_em * pixel) + border_pixels
 }
 
 // Makes as few equal parts as will fit. The last may be smaller.

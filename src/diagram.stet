@@ -3,6 +3,7 @@ import markup
 import ./lattice { Lattice, SubgroupId }
 import ./layout { Layout, Line, Point, box_height }
 import ./names { set_text }
+import ./sheet { mm, point, sideways_width_mm }
 
 // A pale color for each order of subgroup. No number up to sixty has more than twelve divisors.
 const fills: List<Text> = [
@@ -10,16 +11,15 @@ const fills: List<Text> = [
   "#fbf1bd", "#cdeeee", "#ecdfd0", "#e3efbf", "#f3d6f5", "#d3dbe8",
 ]
 
+// layout.stet makes the boxes wide enough for names of this size.
 const name_pixels = 13
 const least_readable_points = 5
 
-// style.html shrinks a wide diagram to this width. Its height fits then too, and a diagram that's
-// printed upright is hardly shrunk at all.
-const sideways_mm = 267
-
+// A wide diagram is shrunk to the width of the sideways sheet. Its height fits then too, and a
+// diagram that's printed upright is hardly shrunk at all.
 pub fn is_too_small_to_read(layout: Layout) -> Bool {
-  // On paper a name is name_pixels * sideways_mm / layout.width mm high, and 25.4 mm is 72 points.
-  name_pixels * sideways_mm * 720 < least_readable_points * layout.width * 254
+  printed_size = name_pixels * sideways_width_mm * mm / layout.width
+  printed_size < least_readable_points * point
 }
 
 pub fn draw(lattice: Lattice, layout: Layout) -> Html {
@@ -38,7 +38,7 @@ pub fn draw(lattice: Lattice, layout: Layout) -> Html {
 }
 
 fn draw_line(line: Line) -> Html {
-  points = line.points.map(point => "{point.x},{point.y}").join(" ")
+  points = line.points.map(at => "{at.x},{at.y}").join(" ")
   "<polyline points=\"{points}\"/>\n"
 }
 

@@ -5,6 +5,7 @@
 // its own there, so that it never runs behind a box and seems to join that subgroup too.
 import random
 import ./lattice { Lattice, SubgroupId, is_maximal }
+import ./sheet { is_sideways, sideways_height, sideways_width }
 
 pub const box_height = 34
 const box_gap = 4
@@ -12,14 +13,8 @@ const line_slot_width = 8
 const margin = 4
 
 // Small diagrams are spread out up to this width, with at most `widest_spacing` between slots.
-const page_width = 660
+const widest_spread = 660
 const widest_spacing = 70
-
-// A diagram that's wider than this is printed sideways, on a sheet of its own. style.html gives it
-// 267 mm by 140 mm there, and shrinks it if it needs more.
-pub const widest_upright = 800
-const sideways_width = 1010
-const sideways_height = 529
 
 pub data Point { x: Int, y: Int }
 
@@ -95,12 +90,17 @@ pub fn arrange(lattice: Lattice) -> Layout {
   }
 }
 
-// One width fits all of G's labels, up to H₃₇₂. A quotient's run from G/N to H₃₇₂/N, and its boxes
-// are only as wide as they need to be, since a wider diagram prints smaller.
+// In the diagram's 13-pixel type, H/N, G/N and {N} are each about as wide as G's longest label,
+// H₃₇₂. That's 28 pixels at most, and a box leaves 2 more on each side. A digit is just over 5.
+const usual_box_width = 32
+const digit_width = 6
+
+// A quotient's boxes grow with the digits in its labels, and no more, since a wider diagram prints
+// smaller.
 fn box_width_for(lattice: Lattice) -> Int {
-  if not lattice.group.is_quotient() { return 32 }
-  sizes = lattice.ids().map(id => lattice.label(id).char_count())
-  14 + 6 * (sizes.max() else panic("a group has a subgroup"))
+  if not lattice.group.is_quotient() { return usual_box_width }
+  digit_counts = lattice.ids().map(id => lattice.label(id).char_count() - "H/N".size)
+  usual_box_width + digit_width * (digit_counts.max() else panic("a group has a subgroup"))
 }
 
 // By Lagrange's theorem, a subgroup's order has more prime factors than that of any inside it.
@@ -241,7 +241,7 @@ fn packed_width(slots: [Slot], layer: [Int]) -> Int { layer.sum(at => slots[at].
 
 fn natural_width(slots: [Slot], layer: [Int]) -> Int {
   packed = packed_width(slots, layer)
-  max(packed, min(packed + layer.size * widest_spacing, page_width))
+  max(packed, min(packed + layer.size * widest_spacing, widest_spread))
 }
 
 // Returns the middle of each slot, with the spare width shared evenly among them.
@@ -268,7 +268,7 @@ fn gap_below(level: Int, layer_count: Int, width: Int) -> Int {
 fn fitted_gaps(layer_count: Int, width: Int) -> List<Int> {
   gaps = List.filled_by(layer_count - 1, i => gap_below(i + 1, layer_count, width))
   full_width = width + 2 * margin
-  if full_width <= widest_upright { return gaps }
+  if not is_sideways(full_width) { return gaps }
 
   tallest = max(full_width, sideways_width) * sideways_height / sideways_width
   room = tallest - 2 * margin - layer_count * box_height

@@ -1,6 +1,6 @@
 // Writes the handout as one HTML page, which needs no other file and is laid out for A4.
 import markup
-import ./columns { TableStyle }
+import ./columns
 import ./diagram
 import ./exercises { Exercise }
 import ./group { Element, Group, identity }
@@ -9,8 +9,7 @@ import ./layout { Layout }
 import ./names { generator_name, group_name, name, set_text, unknowns }
 import ./notation { cycle_text }
 import ./quotient { Quotient }
-
-const style: Html = embed "style.html"
+import ./sheet { TableStyle }
 
 pub data Edition { seed: Int, has_answers: Bool }
 
@@ -45,15 +44,7 @@ fn assemble(
     ""
   }
 
-  html: Html = """
-    <!doctype html>
-    <html lang="en">
-    <head>
-    <meta charset="utf-8">
-    <meta name="viewport" content="width=device-width">
-    <title>{title}</title>
-    {style}</head>
-    <body>
+  body: Html = """
     <h1>{title}</h1>
     {opening}
     {multiplication_table(group)}
@@ -61,11 +52,30 @@ fn assemble(
     {subgroup_list(lattice)}
     {question_list(group, chosen, edition.seed)}
     {answers}
+    """
+  Handout {
+    text: document(title, body),
+    is_diagram_too_small: diagram.is_too_small_to_read(arranged),
+  }
+}
+
+// This joins plain text, since Html would escape the styles.
+fn document(title: Str, body: Html) -> Text {
+  title_element: Html = "<title>{title}</title>"
+  """
+    <!doctype html>
+    <html lang="en">
+    <head>
+    <meta charset="utf-8">
+    <meta name="viewport" content="width=device-width">
+    {title_element.text()}
+    {sheet.style}</head>
+    <body>
+    {body.text()}
     </body>
     </html>
 
     """
-  Handout { text: html.into_text(), is_diagram_too_small: diagram.is_too_small_to_read(arranged) }
 }
 
 fn introduction(group: Group) -> Html {
@@ -114,12 +124,9 @@ fn coset_list(quotient: Quotient) -> Html {
     """
 }
 
-// A table with more rows than this is set in smaller type.
-const most_roomy_rows = 12
-
 fn multiplication_table(group: Group) -> Html {
   labels = group.elements().map(x => name(group, x))
-  table_style: TableStyle = if group.order() > most_roomy_rows { :dense } else { :roomy }
+  table_style = TableStyle.for_rows(group.order())
   parts = columns.split(labels, table_style)
   tables: List<Html> = parts.map(part => table_part(group, labels, part, table_style))
   note = if parts.size > 1 { " The columns are split into {parts.size} parts." } else { "" }
@@ -155,7 +162,7 @@ fn table_cell(labels: [Text], product: Element) -> Html {
 }
 
 fn subgroup_diagram(lattice: Lattice, arranged: Layout) -> Html {
-  class = if arranged.width > layout.widest_upright { "diagram wide" } else { "diagram" }
+  class = if sheet.is_sideways(arranged.width) { "diagram wide" } else { "diagram" }
   """
     <section class="{class}">
     <h2>Subgroup diagram</h2>

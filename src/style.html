@@ -1,3 +1,15 @@
+<!--
+  The program lays out the table and the diagram from some of these sizes. If you change one of
+  them, change it in sheet.stet too:
+  - @page: the paper and its margin, which give body its max-width
+  - body and .dense: the size of type
+  - the cells of .products and .dense: the border, the padding at the sides and the min-width
+  - .wide svg: the max-height
+  font.stet has the widths of DejaVu Serif, the last font that body names. README.md quotes that
+  font, the page's width, and how large the diagram's names print.
+
+  sheet.stet leaves this note out of the page.
+-->
 <style>
   @page { size: A4; margin: 15mm; }
   @page sideways { size: A4 landscape; }
