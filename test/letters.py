@@ -1,13 +1,14 @@
 #!/usr/bin/env python3
 """Checks that choosing letters changes only the letters in what the built program prints."""
-import os
 import random
 import re
 import string
 import sys
 
 sys.dont_write_bytecode = True
-from proofread import CASES, cells, metacyclic, random_case, respelled, run, usual_letters
+from support.cases import CASES, metacyclic, random_case, respelled
+from support.program import run
+from support.reading import cells, usual_letters
 
 NARROW_GREEK = "αβγδεζηθικλμνξοπρςσ"
 CHOOSABLE = string.ascii_lowercase.replace("e", "") + NARROW_GREEK + "τυφχψω"
@@ -50,7 +51,7 @@ def check_chosen_letters(options, written, rng):
 
     def printed(letters):
         arguments = [f"{letter}{rng.choice(['=', ' = '])}{text}" if letter else text for letter, text in zip(letters, written)]
-        done = run([os.environ["PROGRAM"], *options, *arguments])
+        done = run([*options, *arguments])
         return done.returncode, done.stdout + done.stderr
 
     marks = NARROW_GREEK[: len(written)]

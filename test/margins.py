@@ -1,13 +1,15 @@
 #!/usr/bin/env python3
 """Measures the built program's tables, from each page's own styles and DejaVu Serif's widths."""
 import math
-import os
 import random
 import re
 import sys
 
 sys.dont_write_bytecode = True
-from proofread import MM_PER_PIXEL, POINTS_PER_PIXEL, distances, from_cycles, metacyclic, page_of, reflection, to_cycles
+from support.cases import metacyclic, reflection
+from support.groups import distances, from_cycles, to_cycles
+from support.program import page_of
+from support.reading import MM_PER_PIXEL, POINTS_PER_PIXEL
 
 PAGE_MM = 180
 UNITS_PER_EM = 2048
@@ -56,7 +58,7 @@ def measure(page):
 
 def check_table(arguments):
     """Checks that the table fits and wastes no paper, and returns its number of parts."""
-    parts = measure(page_of([os.environ["PROGRAM"], *arguments]))
+    parts = measure(page_of(arguments))
     widest = max(map(sum, parts))
     assert widest <= PAGE_MM, f"a part is {widest:.1f} mm wide, with {arguments}"
 
