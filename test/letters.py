@@ -2,17 +2,14 @@
 """Checks that choosing letters changes only the letters in what the built program prints."""
 import random
 import re
-import string
 import sys
 
 sys.dont_write_bytecode = True
-from support.cases import CASES, metacyclic, random_case, respelled
+from support.cases import CASES, CHOOSABLE, GREEK, metacyclic, random_case, respelled
 from support.program import run
-from support.reading import cells, usual_letters
+from support.reading import TABLE_PART, table_parts, usual_letters
 
-NARROW_GREEK = "αβγδεζηθικλμνξοπρςσ"
-CHOOSABLE = string.ascii_lowercase.replace("e", "") + NARROW_GREEK + "τυφχψω"
-TABLE_PART = '<table class="products.*?</table>\n'
+MARKS = GREEK[:19]  # With more generators than this, the usual letters are numbered.
 
 # H1 is often not normal, so its refusal is compared too.
 QUOTIENTS = [[], *(["--quotient", name] for name in ("centre", "commutator", "H1"))]
@@ -36,9 +33,8 @@ def unknowns_beside(in_use):
 
 def in_one_part(page):
     """Joins the parts of the table, since the letters may change where it's split."""
-    parts = [[cells(row) for row in re.findall("<tr>.*?</tr>", part)] for part in re.findall(TABLE_PART, page, re.S)]
-    rows = [[pieces[0][0]] + [cell for piece in pieces for cell in piece[1:]] for pieces in zip(*parts)]
-    return re.sub(f"{TABLE_PART}| The columns are split into .*? parts.", "", page, flags=re.S) + str(rows)
+    rows = [[pieces[0][0]] + [cell for piece in pieces for cell in piece[1:]] for pieces in zip(*table_parts(page))]
+    return re.sub(" The columns are split into .*? parts.", "", TABLE_PART.sub("", page)), rows
 
 
 def check_chosen_letters(options, written, rng):
@@ -54,7 +50,7 @@ def check_chosen_letters(options, written, rng):
         done = run([*options, *arguments])
         return done.returncode, done.stdout + done.stderr
 
-    marks = NARROW_GREEK[: len(written)]
+    marks = MARKS[: len(written)]
     code, marked = printed(marks)
     for letters in [None] * len(written), chosen:
         in_use = [letter or default for letter, default in zip(letters, usual)]
@@ -70,7 +66,7 @@ if __name__ == "__main__":
     drawn = [random_case(rng) for _ in range(40)] + [metacyclic(rng, order) for order in range(2, 61, 2)]
     drawn += [(["(1 2 3 4)", "(1 3)"] * 10)[:count] for count in (6, 7, 9, 11, 19)]  # These reach h, k and n.
     # Each generator needs a Greek letter to mark it. test/run.sh has longer lists.
-    for seed, arguments in enumerate(case for case in CASES + drawn if len(case) <= len(NARROW_GREEK)):
+    for seed, arguments in enumerate(case for case in CASES + drawn if len(case) <= len(MARKS)):
         written = [respelled(argument, rng) for argument in arguments]
         for quotient in QUOTIENTS:
             for form in [], ["--normal"]:

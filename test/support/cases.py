@@ -3,6 +3,9 @@ import collections
 
 from .groups import distances, forget_products, from_cycles, product, times, to_cycles
 
+GREEK = "αβγδεζηθικλμνξοπρςστυφχψω"
+CHOOSABLE = "abcdfghijklmnopqrstuvwxyz" + GREEK  # Only the identity may have e.
+
 
 def cycle(points):
     return f"({' '.join(map(str, points))})"

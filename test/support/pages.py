@@ -4,15 +4,12 @@ import functools
 import html
 import re
 
+from .font import width_in_ems
 from .groups import (
     E, all_subgroups, center, commutator_subgroup, conjugate, distances, first_words, from_cycles, inverse, is_normal,
     kind_of, onto_quotient, prime_factor_count, product, times,
 )
-from .reading import cells, letters, lowered, printed_name_size, usual_letters
-
-# In ems, as DejaVu Serif has them. It's the widest of the page's fonts.
-CHARACTER_WIDTHS = {"G": 0.799, "H": 0.872, "N": 0.875, "/": 0.337, "{": 0.636, "}": 0.636, "e": 0.592}
-CHARACTER_WIDTHS.update(dict.fromkeys("₀₁₂₃₄₅₆₇₈₉", 0.401))
+from .reading import letters, lowered, printed_name_size, rows_of, table_parts, texts, usual_letters
 
 
 class Page:
@@ -57,8 +54,8 @@ class Page:
 
     def check_table(self):
         entries = []
-        for part in re.findall('<table class="products.*?</table>', self.text, re.S):
-            head, *rows = [cells(row) for row in re.findall("<tr>.*?</tr>", part)]
+        for part in table_parts(self.text):
+            head, *rows = map(texts, part)
             assert [row[0] for row in rows] == list(self.elements)
             entries += [(row[0], y, z) for row in rows for y, z in zip(head[1:], row[1:], strict=True)]
         every_pair = sorted((x, y) for x in self.elements for y in self.elements)
@@ -69,7 +66,7 @@ class Page:
 
     def check_subgroups(self):
         table = re.search('<table class="subgroups">.*?</table>', self.text, re.S)[0]
-        rows = [cells(row) for row in re.findall("<tr>.*?</tr>", table)][1:]
+        rows = [texts(row) for row in rows_of(table)[1:]]
         self.subgroups = {row[0]: self.set_of(row[2]) for row in rows}
         expected = all_subgroups(self.group)
         assert len(rows) == len(expected) and set(self.subgroups.values()) == expected
@@ -91,7 +88,7 @@ class Page:
         boxes, tops, bottoms = [], {}, {}
         for *numbers, label, order in re.findall(pattern, self.text):
             x, y, width, height, font_size = map(int, numbers)
-            assert font_size * sum(CHARACTER_WIDTHS[character] for character in label) + 4 <= width, label
+            assert font_size * width_in_ems(label) + 4 <= width, label
             assert int(order) == len(self.subgroups[label])
             assert all(y != top or x > right or x + width < left for left, top, right, _ in boxes)
             boxes.append((x, y, x + width, y + height))

@@ -1,10 +1,14 @@
 """Reads names, tables and sizes from a printed page."""
+import collections
 import re
 import string
 
 RAISED = str.maketrans("⁰¹²³⁴⁵⁶⁷⁸⁹", "0123456789")
 LOWERED = str.maketrans("0123456789", "₀₁₂₃₄₅₆₇₈₉")
 MM_PER_PIXEL, POINTS_PER_PIXEL = 25.4 / 96, 72 / 96
+TABLE_PART = re.compile('<table class="products.*?</table>\n', re.S)
+
+Cell = collections.namedtuple("Cell", "text is_heading")
 
 
 def lowered(n):
@@ -28,8 +32,18 @@ def letters(name):
     return [letter for letter in stack[0] if letter != "e"]
 
 
-def cells(row):
-    return re.findall(r"<t[hd](?: [^>]*)?>(.*?)</t[hd]>", row)
+def rows_of(table):
+    rows = (re.findall(r"<(t[hd])(?: [^>]*)?>(.*?)</t[hd]>", row) for row in re.findall("<tr>.*?</tr>", table))
+    return [[Cell(text, tag == "th") for tag, text in row] for row in rows]
+
+
+def table_parts(page):
+    """The rows of each part of the multiplication table. The first row and the first column have the headings."""
+    return [rows_of(part) for part in TABLE_PART.findall(page)]
+
+
+def texts(row):
+    return [cell.text for cell in row]
 
 
 def printed_name_size(text):
