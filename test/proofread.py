@@ -16,6 +16,7 @@ def proofread_quotient(command, whole, label, typed):
     command, subgroup = [*command, "--quotient", typed], whole.subgroups[label]
     if is_normal(subgroup, whole.group):
         page = QuotientPage(page_of(command), whole, label)
+        page.check()
         assert output_of([*command, "--normal"]) == page.normal_list()
     else:
         refused = run(command)
@@ -46,6 +47,7 @@ def proofread(arguments, seed):
         assert (refused.returncode, refused.stdout) == (1, ""), refused.stderr
     else:
         page = Page(page_of(command), generators)
+        page.check()
         assert output_of([*command, "--normal"]) == page.normal_list()
         for label, typed in choose_subgroups(page, rng, is_thorough=arguments in CASES):
             proofread_quotient(command, page, label, typed)
