@@ -1,5 +1,6 @@
 #!/usr/bin/env python3
 """Proofreads the built program's pages, lists and refusals, as a colleague would: from the printed text alone."""
+import multiprocessing
 import random
 import re
 import sys
@@ -51,15 +52,20 @@ def proofread(arguments, seed):
         assert output_of([*command, "--normal"]) == page.normal_list()
         for label, typed in choose_subgroups(page, rng, is_thorough=arguments in CASES):
             proofread_quotient(command, page, label, typed)
+
+
+def proofread_case(case):
+    seed, arguments = case
+    try:
+        proofread(arguments, seed)
+    except Exception as error:
+        raise AssertionError(f"with seed {seed} and {arguments}") from error
     forget_products()
 
 
 if __name__ == "__main__":
     rng = random.Random(1)
-    drawn = [random_case(rng) for _ in range(200)] + varied_cases(rng)
-    for seed, arguments in enumerate(CASES + drawn):
-        try:
-            proofread(arguments, seed)
-        except Exception:
-            print(f"with seed {seed} and {arguments}:")
-            raise
+    cases = CASES + [random_case(rng) for _ in range(200)] + varied_cases(rng)
+    with multiprocessing.Pool() as pool:
+        for _ in pool.imap_unordered(proofread_case, enumerate(cases)):
+            pass
