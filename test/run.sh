@@ -21,8 +21,8 @@ expect_exit 0 "(1 2 3 4)" "(1 3)" --normal
 grep -qxF 'H₂ (order 2, quotient abelian, centre, commutator): e, a²' out
 expect_exit 0 "(1 2 3 4)" "(1 3)" --quotient H2 -o quotient.html
 grep -qF 'A quotient G/N of order 4' quotient.html
-expect_exit 0 "r=(1 2 3 4)" "s=(1 3)" -o square.html
-grep -qF 'r = (1 2 3 4), s = (1 3)' square.html
+expect_exit 0 "r=(1 2 3 4)" "s=(1 3)" -o lettered.html
+grep -qF 'r = (1 2 3 4), s = (1 3)' lettered.html
 expect_exit 0 "σ=2 3 1 4" "(1 2)(3 4)" --normal
 grep -qF 'e, b, σ²bσ, σbσ²' out
 
