@@ -103,6 +103,7 @@ proof fn is_complete(group: Group, x: Element, y: Element, list: [Element]) {
 
   spec absorbed = group.elements().map(z => absorbs(group, list, z))
 
+  // The absorbed elements are closed under products.
   prove every a in 0..group.order(), b in 0..group.order() {
     if absorbed[a] and absorbed[b] { absorbed[group.products[a][b]] }
   }
@@ -110,5 +111,4 @@ proof fn is_complete(group: Group, x: Element, y: Element, list: [Element]) {
   // This is the heart of it: `is_generated` now puts each of the list in that subgroup.
   prove is_subgroup(group, absorbed)
   prove every z in list { absorbed[z] }
-  laws.identity_changes_nothing(group, y)
 }

@@ -105,6 +105,7 @@ pub proof fn powers_run_out(group: Group, x: Element, count: Int) {
 
   // If two powers were equal, canceling would give an earlier one that's the identity.
   prove every i in 0..count + 1, j in 0..i { group.power(x, i) != group.power(x, j) } by {
+    // This cancels one x at a time.
     equal_powers(group, x, i, j)
   }
 

@@ -115,6 +115,7 @@ pub proof fn normal_means_cosets_agree(
   escaping_means_outside_the_coset(group, inner, inner_members)
   if is_normal_in(group, inner, outer) {
     prove every x in outer_members { cosets_agree(group, x, inner_members) } by {
+      // So xH is inside Hx, and the two have the same size.
       prove every h in inner_members { not escapes(group, inner, x, h) }
       cosets.inside_means_equal(group, x, inner_members)
     }

@@ -64,8 +64,9 @@ pub proof fn has_inverses(group: Group, list: [Element], x: Element) {
   require lists_subgroup(group, list) and list.has(x)
   claim list.has(group.inverse(x))
 
-  // The inverse is a power of x, and a closed subset has all of those.
   spec order = group.powers(x).size
+
+  // The inverse is a power of x, and a closed subset has all of those.
   laws.inverse_is_a_power(group, x, order)
   has_powers(group, list, x, order - 1)
 }
