@@ -1,6 +1,6 @@
 // Chooses a handout's exercises.
 import random
-import ./counterexample_exercises
+import ./asking { ask_for_counterexamples }
 import ./element_exercises
 import ./group { Element }
 import ./lattice { Lattice }
@@ -32,31 +32,8 @@ fn choose_usual(
 ) -> List<Exercise> {
   var chosen = element_exercises.choose(lattice.group, edit rng, ask_product)
   chosen.append(subgroup_exercises.choose(lattice, edit rng))
-  chosen.append(counterexample_exercises.choose(lattice, edit rng))
+  chosen.append(ask_for_counterexamples(lattice, edit rng))
   chosen
-}
-
-// Sets an exercise on each statement that `find` has a counterexample to. Every such exercise comes
-// from here, so none is set without an example in hand.
-pub fn ask_for_counterexamples<Statement, Example>(
-  statements: [Statement],
-  find: fn(Statement) -> Example?,
-  question: fn(Statement) -> Text,
-  explain: fn(Example) -> List<Text>,
-) -> List<Exercise> {
-  var chosen = List<Exercise>()
-  for statement in statements {
-    if find(statement) is some(example) {
-      chosen.push(Exercise { question: question(statement), answer: explain(example) })
-    }
-  }
-
-  chosen
-}
-
-// `setting` says where to look, as in " in G/N", or is empty.
-pub fn counterexample_question(setting: Str, statement: Str) -> Text {
-  "Find a counterexample{setting} to this statement: “{statement}”"
 }
 
 // Picks one of the candidates that make a good exercise, or if there are none, any of them.

@@ -30,16 +30,3 @@ test "each statement is judged in G/N" {
     "Find a counterexample in G/N to this statement: “The union of two subgroups is a subgroup.”",
   ]
 }
-
-test "each statement that has a counterexample is asked about, and answered with its own" {
-  chosen = ask_for_counterexamples(
-    [4, 5, 9],
-    find: number => [2, 3].first_where(factor => number % factor == 0),
-    question: number => "Is {number} prime?",
-    explain: factor => ["No, {factor} divides it."],
-  )
-  expect chosen == [
-    Exercise { question: "Is 4 prime?", answer: ["No, 2 divides it."] },
-    Exercise { question: "Is 9 prime?", answer: ["No, 3 divides it."] },
-  ]
-}

@@ -1,12 +1,13 @@
 // Exercises on how a quotient G/N comes from G.
 import random
+import ./asking { ask_for_counterexamples }
 import ./conjugacy { conjugate }
 import ./element_exercises { product_steps, powers_text }
-import ./exercises { Exercise, ask_for_counterexamples, counterexample_question, pick }
+import ./exercises { Exercise, pick }
 import ./group { Element, identity }
 import ./names { generator_name, name, product_text, set_text, unknowns, worked }
 import ./quotient { Coset, Quotient }
-import ./quotient_counterexamples { Counterexample, Statement, is_genuine, is_true_of }
+import ./quotient_counterexamples { Counterexample, is_genuine }
 
 // There's nothing to ask if N is {e} or G.
 pub fn choose(quotient: Quotient, edit rng: random.Rng) -> List<Exercise> {
@@ -15,7 +16,7 @@ pub fn choose(quotient: Quotient, edit rng: random.Rng) -> List<Exercise> {
 
   (first, second) = pick_members(quotient, edit rng)
   [show_normal(quotient), multiply_twice(quotient, first, second)]
-    + compare_with_whole(quotient, edit rng)
+    + ask_for_counterexamples(quotient, edit rng)
 }
 
 // A coset has no cycles of its own, so this multiplies the first member of each.
@@ -95,26 +96,7 @@ fn multiply_twice(quotient: Quotient, first: Factors, second: Factors) -> Exerci
   }
 }
 
-fn compare_with_whole(quotient: Quotient, edit rng: random.Rng) -> List<Exercise> {
-  // A counterexample is asked for whenever there is one, and never to a statement that's true.
-  claim result.map(exercise => exercise.question)
-    == Statement.all
-      .filter(statement => not is_true_of(quotient, statement))
-      .map(statement => question_about(quotient, statement))
-
-  ask_for_counterexamples(
-    Statement.all,
-    find: statement => quotient_counterexamples.find(quotient, statement, edit rng),
-    question: statement => question_about(quotient, statement),
-    explain: example => explain(quotient, example),
-  )
-}
-
-fn question_about(quotient: Quotient, statement: Statement) -> Text {
-  counterexample_question("", statement.text(quotient.whole.group))
-}
-
-fn explain(quotient: Quotient, example: Counterexample) -> List<Text> {
+pub fn explain(quotient: Quotient, example: Counterexample) -> List<Text> {
   proved require is_genuine(quotient, example)
 
   (whole, factor) = (quotient.whole.group, quotient.lattice.group)

@@ -1,33 +1,12 @@
-// Exercises that ask for a counterexample.
-import random
+// The worked answers to the exercises that ask for a counterexample in a group.
 import ./cosets { are_nested, cosets_agree, left_coset, representatives, right_coset }
-import ./counterexamples { Counterexample, Statement, is_genuine, is_true_of }
-import ./exercises { Exercise, ask_for_counterexamples, counterexample_question }
+import ./counterexamples { Counterexample, is_genuine }
 import ./group { Element, Group }
 import ./lattice { Lattice, SubgroupId }
 import ./names { group_name, name, set_text, unknowns, worked }
 import ./normality { Witness, is_witness }
 
-pub fn choose(lattice: Lattice, edit rng: random.Rng) -> List<Exercise> {
-  // A counterexample is asked for whenever the group has one, and never to a statement that's true.
-  claim result.map(exercise => exercise.question)
-    == Statement.all
-      .filter(statement => not is_true_of(lattice.group, statement))
-      .map(statement => question_about(lattice.group, statement))
-
-  ask_for_counterexamples(
-    Statement.all,
-    find: statement => counterexamples.find(lattice, statement, edit rng),
-    question: statement => question_about(lattice.group, statement),
-    explain: example => explain(lattice, example),
-  )
-}
-
-fn question_about(group: Group, statement: Statement) -> Text {
-  counterexample_question(" in {group_name(group)}", statement.text(group))
-}
-
-fn explain(lattice: Lattice, example: Counterexample) -> List<Text> {
+pub fn explain(lattice: Lattice, example: Counterexample) -> List<Text> {
   proved require is_genuine(lattice, example)
 
   group = lattice.group

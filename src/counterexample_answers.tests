@@ -1,8 +1,5 @@
 import ./samples { Sample }
 
-expect question_about(Sample.s3.group(), :commutative)
-  == "Find a counterexample in G to this statement: “xy = yx for all x and y.”"
-
 // The elements of S3 are e, a, b, a², ab and ba. These answers were worked by hand.
 expect explain(Sample.s3.lattice(), :not_commuting(3, 2))
   == ["Take x = a² and y = b.", "Then xy = a² · b = ba, but yx = b · a² = ab."]
@@ -22,8 +19,3 @@ expect explain(Sample.a4.lattice(), :missing_order(6)) == [
   "Take 6, which divides 12.",
   "The list has every subgroup of G. Their orders are 1, 2, 3, 4, 12, and never 6.",
 ]
-
-test "nothing is asked of a group in which every statement is true" {
-  var rng = random.new(1)
-  expect choose(samples.lattice_of("(1 2 3 4 5)"), edit rng).is_empty()
-}
