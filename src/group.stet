@@ -54,7 +54,7 @@ spec fn are_products(elements: [Permutation], x: Int, row: [Int]) -> Bool {
   }
 }
 
-pub fn generate(generators: [Permutation], letters: Letters) -> Group {
+pub fn generate(generators: [Permutation], take letters: Letters) -> Group {
   proved require letters.of_generators.size == generators.size
   claim terminates
   claim if succeeds {
@@ -63,7 +63,7 @@ pub fn generate(generators: [Permutation], letters: Letters) -> Group {
 
   // The letters are kept as given. The elements, their words and the table don't depend on them.
   claim if succeeds {
-    identical(result.letters, letters)
+    identical(result.letters, old letters)
       and identical(result.expansion, expand(generators))
       and every x, row in result.products { row == table_row(result.expansion, x) }
   }

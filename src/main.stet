@@ -55,7 +55,7 @@ fn read_subject(options: Options) -> Subject {
   }
 }
 
-fn quotient_by(whole: Lattice, wanted: Str) -> Quotient {
+fn quotient_by(take whole: Lattice, wanted: Str) -> Quotient {
   id = normal.find_named(whole, wanted) else fail Failure.no_such_subgroup(wanted)
   Quotient(whole, id) catch witness { fail Failure.not_normal(whole, id, witness) }
 }
